@@ -1,0 +1,35 @@
+fn chance(text: Str) -> Chance { Chance.parse(text) else panic("not a chance: {text}") }
+
+test "a chance is a percentage, a decimal or a fraction" {
+  expect chance(each("12.5%", "12.50 %", "0.125", ".125", "1/8", "2 / 16")).fraction() == "1/8"
+  expect chance(each("0", "0%", "0.00", "0/7")).fraction() == "0/1"
+  expect chance(each("1", "100%", "1.0", "7/7")).fraction() == "1/1"
+  expect chance("0.0000000000000000000000003").fraction() == "3/10000000000000000000000000"
+}
+
+test "anything else, or anything outside 0 to 1, is refused" {
+  expect Chance.parse(each("20", "100.01%", "9/8", "-0.1", "+0.1", "0/0", "1/0")) is none
+  expect Chance.parse(each("", ".", "%", "/", "0,5", "0.1.2", "1e-3", "1/2%", "5%%", "low")) is none
+}
+
+test "a percentage is rounded to two places, with a half going up" {
+  expect chance("1/3").percent() == "33.33%"
+  expect chance("2/3").percent() == "66.67%"
+  expect chance("1.005%").percent() == "1.01%"
+  expect chance("0.005%").percent() == "0.01%"
+  expect chance("99.994%").percent() == "99.99%"
+}
+
+test "only exact 0 and 1 are shown as 0% and 100%" {
+  expect chance("0").percent() == "0%"
+  expect chance("0.0049%").percent() == "<0.01%"
+  expect chance("99.995%").percent() == ">99.99%"
+  expect chance("1").percent() == "100%"
+}
+
+test "a printed fraction reads back as the same value" (yes: u32, no: u32) {
+  whole = Nat.from_u64(u64(yes) + u64(no))
+  original = Chance.of(Nat.from_u64(yes), whole) else return
+  again = chance(original.fraction())
+  expect again.yes.mul(original.whole) == original.yes.mul(again.whole)
+}
