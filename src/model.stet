@@ -1,0 +1,27 @@
+// What the control team believes before any swab is taken.
+//
+// Each source is present or not, independently. A present source reaches a point or doesn't, again
+// independently. A swab then tests whether any source reached its point, and may be wrong.
+import unicode
+import ./chance { Chance }
+import ./combination { SourceIndex, max_sources }
+
+pub data Source { name: Text, prior: Chance }
+pub type Sources = List<Source> where it.size <= max_sources
+
+pub data Test { name: Text, false_positive: Chance, false_negative: Chance }
+
+// The chance that a source, if it's present, reaches a point.
+pub data Route { source: SourceIndex, reach: Chance }
+
+// A source that has no route to a point never reaches it.
+pub data Point { name: Text, test: Test, routes: List<Route> }
+
+pub data Model { allergen: Text, sources: Sources, points: List<Point> }
+
+// Names match whatever their case.
+pub fn is_same_name(a: Str, b: Str) -> Bool { unicode.name_key(a) == unicode.name_key(b) }
+
+pub fn find_point(points: [Point], name: Str) -> Size? {
+  points.find_where(point => is_same_name(point.name, name))
+}

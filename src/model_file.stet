@@ -1,0 +1,112 @@
+// Reads a model file. README.md describes the format.
+import ./chance { Chance }
+import ./combination { SourceIndex, max_sources }
+import ./entries { Entry, Mistake }
+import ./model { Model, Point, Route, Source, Sources, Test, find_point, is_same_name }
+
+// What the lines so far have declared.
+type Draft {
+  allergen: Text? = none,
+  tests: List<Test> = [],
+  points: List<Point> = [],
+  sources: Sources = [],
+}
+
+pub fn parse(text: Str) -> Model {
+  var draft = Draft {}
+  for entry in entries.parse(text) { draft.add(entry) }
+
+  allergen = draft.allergen else fail missing("allergen")
+  if draft.points.is_empty() { fail missing("point") }
+  if draft.sources.is_empty() { fail missing("source") }
+  Model { allergen, sources: draft.sources, points: draft.points }
+}
+
+fn missing(keyword: Str) -> Mistake {
+  Mistake { line_number: none, message: "there's no \"{keyword}\" line" }
+}
+
+fn Draft.add(edit self, entry: Entry) {
+  match entry.subject.cut(' ') {
+    ("allergen", none) => @set_allergen(entry)
+    ("test", some(name)) => @add_test(name, entry)
+    ("point", some(name)) => @add_point(name, entry)
+    ("source", some(name)) => @add_source(name, entry)
+    ("reaches", some(name)) => @add_route(name, entry)
+    else => fail entry.mistake(
+      "expected \"allergen:\", \"test NAME:\", \"point NAME:\", \"source NAME:\" or \"reaches POINT:\""
+    )
+  }
+}
+
+fn Draft.set_allergen(edit self, entry: Entry) {
+  if @allergen is not none { fail entry.mistake("the allergen is already named") }
+  if entry.value.is_empty() { fail entry.mistake("expected the allergen's name") }
+  @allergen = entry.value
+}
+
+fn Draft.add_test(edit self, name: Str, entry: Entry) {
+  if @tests.any(known => is_same_name(known.name, name)) {
+    fail entry.mistake("there's already a test named \"{name}\"")
+  }
+
+  (false_positive, false_negative) = split_error_rates(entry.value)
+    else fail entry.mistake("expected rates such as \"false positive 2%, false negative 10%\"")
+  @tests.push(Test {
+    name,
+    false_positive: parse_chance(false_positive, entry),
+    false_negative: parse_chance(false_negative, entry),
+  })
+}
+
+fn split_error_rates(text: Str) -> (Text, Text)? {
+  (first, second) = text.cut(',')
+  false_positive = try first.strip_prefix("false positive ")
+  false_negative = try (try second).trim().strip_prefix("false negative ")
+  (false_positive.trim(), false_negative)
+}
+
+fn Draft.add_point(edit self, name: Str, entry: Entry) {
+  if find_point(@points, name) is not none {
+    fail entry.mistake("there's already a point named \"{name}\"")
+  }
+
+  if name.starts_with("#") {
+    fail entry.mistake("a point's name can't begin with #, or its results would be comments")
+  }
+
+  its_test = @tests.first_where(known => is_same_name(known.name, entry.value))
+    else fail entry.mistake("no test named \"{entry.value}\" comes before this line")
+  @points.push(Point { name, test: its_test, routes: [] })
+}
+
+fn Draft.add_source(edit self, name: Str, entry: Entry) {
+  if @sources.any(known => is_same_name(known.name, name)) {
+    fail entry.mistake("there's already a source named \"{name}\"")
+  }
+
+  if @sources.size == max_sources {
+    fail entry.mistake("more than {max_sources} sources have too many combinations to count")
+  }
+
+  @sources.push(Source { name, prior: parse_chance(entry.value, entry) })
+}
+
+// A route belongs to the latest source.
+fn Draft.add_route(edit self, point_name: Str, entry: Entry) {
+  source = SourceIndex.of(@sources.size - 1)
+    else fail entry.mistake("a \"reaches\" line has to follow its source")
+  index = find_point(@points, point_name)
+    else fail entry.mistake("no point named \"{point_name}\" comes before this line")
+  edit routes = @points[index].routes
+  if routes.any(route => route.source == source) {
+    fail entry.mistake("this source already reaches \"{point_name}\"")
+  }
+
+  routes.push(Route { source, reach: parse_chance(entry.value, entry) })
+}
+
+fn parse_chance(text: Str, entry: Entry) -> Chance {
+  Chance.parse(text)
+    else fail entry.mistake("\"{text}\" isn't a chance from 0 to 1, such as 20%, 0.2 or 1/5")
+}

@@ -1,0 +1,79 @@
+const small_model = """
+  allergen: sesame
+  test rapid strip: false positive 2%, false negative 1/10
+  point Mixer #2: Rapid Strip
+  source tahini tote: 0.2
+    reaches mixer #2: 75%
+  """
+
+fn refusal(text: Str) -> Text {
+  _ = parse(text) catch e { return "{e.line_number else 0}: {e.message}" }
+  "accepted"
+}
+
+fn refusal_of_sixth_line(line: Str) -> Text { refusal("{small_model}\n{line}") }
+
+test "each number lands in its own place" {
+  parsed = parse("{small_model}\nsource gloves: 5%\nsource rework: 1%\nreaches mixer #2: 1/3")
+  expect parsed.allergen == "sesame"
+  expect parsed.sources.map(source => "{source.name} {source.prior.fraction()}")
+    == ["tahini tote 1/5", "gloves 1/20", "rework 1/100"]
+
+  point = parsed.points[0]
+  expect point.name == "Mixer #2"
+  expect point.test.false_positive.fraction() == "1/50"
+  expect point.test.false_negative.fraction() == "1/10"
+  expect point.routes.map(route => "{route.source} {route.reach.fraction()}") == ["0 3/4", "2 1/3"]
+}
+
+test "nothing may be given twice" {
+  expect refusal_of_sixth_line("allergen: milk") == "6: the allergen is already named"
+  expect refusal_of_sixth_line("test RAPID strip: false positive 0, false negative 0")
+    == `6: there's already a test named "RAPID strip"`
+  expect refusal_of_sixth_line("point mixer #2: rapid strip")
+    == `6: there's already a point named "mixer #2"`
+  expect refusal_of_sixth_line("source tahini  tote: 1%")
+    == `6: there's already a source named "tahini tote"`
+  expect refusal_of_sixth_line("reaches mixer #2: 1%")
+    == `6: this source already reaches "mixer #2"`
+}
+
+test "a name has to be declared before it's used" {
+  expect refusal_of_sixth_line("point oven: lab") == `6: no test named "lab" comes before this line`
+  expect refusal_of_sixth_line("reaches oven: 1%")
+    == `6: no point named "oven" comes before this line`
+  expect refusal("reaches oven: 1%") == `1: a "reaches" line has to follow its source`
+}
+
+test "a mistyped line is refused" {
+  expect refusal_of_sixth_line("source gloves: 20")
+    == `6: "20" isn't a chance from 0 to 1, such as 20%, 0.2 or 1/5`
+  expect refusal_of_sixth_line(each("sauce gloves: 2%", "source: 2%"))
+    .starts_with(`6: expected "allergen:"`)
+  expect refusal_of_sixth_line(
+    each("test lab: false positive 1%", "test lab: false negative 1%, false positive 2%")
+  ).starts_with("6: expected rates")
+  expect refusal_of_sixth_line("point #3: rapid strip").starts_with("6: a point's name can't")
+  expect refusal("allergen:") == "1: expected the allergen's name"
+}
+
+test "a model needs an allergen, a point and a source" {
+  lines = small_model.lines()
+  expect refusal("") == `0: there's no "allergen" line`
+  expect refusal(lines[..2].join("\n")) == `0: there's no "point" line`
+  expect refusal(lines[..3].join("\n")) == `0: there's no "source" line`
+}
+
+test "there can't be more sources than combinations can number" {
+  more = List.filled_by(62, number => "source {number}: 1%")
+  expect refusal("{small_model}\n{more[..61].join("\n")}") == "accepted"
+  expect refusal("{small_model}\n{more.join("\n")}")
+    == "67: more than 62 sources have too many combinations to count"
+}
+
+test "a damaged model is read or refused, and never crashes" (position: u16, new_byte: u8?) {
+  var damaged = copy small_model.bytes
+  index = Int(position) % damaged.size
+  if new_byte is some(byte) { damaged[index] = byte } else { damaged.truncate(index) }
+  _ = refusal(damaged.utf8_lossy())
+}
