@@ -1,0 +1,50 @@
+// Swab results. They're counted up for each point, which is where their order is forgotten.
+import ./entries
+import ./model { Point, find_point }
+
+pub type Reading = positive | negative
+
+// `point` is a position in the model's points.
+pub data Swab { point: Size, reading: Reading }
+
+pub data Tally { positives: Size = 0, negatives: Size = 0 }
+
+// Reads a results file, which has a line such as "mixer: positive" for each swab.
+pub fn parse(text: Str, points: [Point]) -> List<Swab> {
+  var swabs = List<Swab>()
+  for entry in entries.parse(text) {
+    point = find_point(points, entry.subject)
+      else fail entry.mistake("the model has no point named \"{entry.subject}\"")
+    word = entry.value.lower_ascii()
+    if word == "untested" { continue }
+    reading = Reading.from_name(word)
+      else fail entry.mistake("expected positive, negative or untested, but got \"{entry.value}\"")
+    swabs.push(Swab { point, reading })
+  }
+
+  swabs
+}
+
+pub fn tally(swabs: [Swab], point: Size) -> Tally {
+  Tally {
+    positives: swabs.count(swab => swab.point == point and swab.reading is :positive),
+    negatives: swabs.count(swab => swab.point == point and swab.reading is :negative),
+  }
+}
+
+pub proof fn tally_ignores_order(swabs: [Swab], reordered: [Swab], point: Size) {
+  require is_permutation(swabs, reordered)
+
+  claim tally(swabs, point) == tally(reordered, point)
+}
+
+pub fn Tally.is_untested(self) -> Bool { @positives == 0 and @negatives == 0 }
+
+pub fn Tally.describe(self) -> Text {
+  match (@positives, @negatives) {
+    (0, 0) => "untested"
+    (_, 0) => "{@positives} positive"
+    (0, _) => "{@negatives} negative"
+    else => "{@positives} positive, {@negatives} negative"
+  }
+}

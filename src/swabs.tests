@@ -1,0 +1,38 @@
+import ./entries { Mistake }
+import ./model_file
+
+fn two_points() -> List<Point> {
+  model_file.parse("""
+    allergen: sesame
+    test strip: false positive 2%, false negative 10%
+    point mixer: strip
+    point oven: strip
+    source tahini: 20%
+    """).points
+}
+
+test "each line is one swab, and an untested line is none" {
+  swabs = parse("oven: negative\nMixer: POSITIVE\noven: untested\noven: negative", two_points())
+  expect swabs.size == 3
+  expect tally(swabs, 0) == Tally { positives: 1 }
+  expect tally(swabs, 1) == Tally { negatives: 2 }
+}
+
+test "a mistyped result is refused" {
+  expect parse("mixer: positive\nmixr: negative", two_points()) fails Mistake {
+    line_number: some(2),
+    message: `the model has no point named "mixr"`,
+  }
+
+  expect parse(
+    each("oven:", "oven: negtive", "oven: positive, negative"),
+    two_points(),
+  ) fails Mistake { line_number: some(1), .. }
+}
+
+test "a tally is described by its counts" {
+  expect Tally {}.describe() == "untested"
+  expect Tally { positives: 2 }.describe() == "2 positive"
+  expect Tally { negatives: 1 }.describe() == "1 negative"
+  expect Tally { positives: 1, negatives: 3 }.describe() == "1 positive, 3 negative"
+}
