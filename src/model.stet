@@ -11,6 +11,14 @@ pub type Sources = List<Source> where it.size <= max_sources
 
 pub data Test { name: Text, false_positive: Chance, false_negative: Chance }
 
+// Whether a negative is likelier at a clean point than at one that was reached. That's so when the
+// two error rates add up to less than 1.
+pub fn Test.is_better_than_guessing(self) -> Bool {
+  true_negatives = @false_positive.no.mul(@false_negative.whole)
+  false_negatives = @false_negative.yes.mul(@false_positive.whole)
+  true_negatives.compare(false_negatives) > 0
+}
+
 // The chance that a source, if it's present, reaches a point.
 pub data Route { source: SourceIndex, reach: Chance }
 

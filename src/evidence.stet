@@ -1,0 +1,143 @@
+// How well the results at a point fit a combination of sources.
+//
+// A likelihood here is a whole number: the chance of the results, times a denominator that's the
+// same for every combination. That cancels when combinations are compared, so it's never worked
+// out.
+import big { Nat, power }
+import ./combination { Combination, includes }
+import ./model { Point, Route, Test }
+import ./swabs { Swab, Tally }
+
+// A point with its results, and their likelihood if some source reached it and if none did.
+pub type Finding {
+  pub readonly point: Point,
+  pub readonly tally: Tally,
+  if_reached: Nat,
+  if_clean: Nat,
+}
+  claim @if_reached.value() == fit_if_reached(@point.test, @tally)
+  claim @if_clean.value() == fit_if_clean(@point.test, @tally)
+
+// At a point that was reached, a positive is right and a negative is false. Each case is multiplied
+// by the other's denominator, so that they share one.
+pub spec fn fit_if_reached(method: Test, tally: Tally) -> Int {
+  claim result >= 0
+
+  power(method.false_negative.no.value(), tally.positives)
+    * power(method.false_negative.yes.value(), tally.negatives)
+    * power(method.false_positive.whole.value(), tally.positives + tally.negatives)
+}
+
+// At a clean point, a positive is false and a negative is right.
+pub spec fn fit_if_clean(method: Test, tally: Tally) -> Int {
+  claim result >= 0
+
+  power(method.false_positive.yes.value(), tally.positives)
+    * power(method.false_positive.no.value(), tally.negatives)
+    * power(method.false_negative.whole.value(), tally.positives + tally.negatives)
+}
+
+// The common denominator of a point's routes.
+pub spec fn all_ways(routes: [Route]) -> Int {
+  claim result > 0
+
+  last = routes.last() else return 1
+  all_ways(routes[..routes.size - 1]) * last.reach.whole.value()
+}
+
+// Out of `all_ways`, those in which every source that's present misses the point.
+pub spec fn clean_ways(routes: [Route], present: Combination) -> Int {
+  claim 0 <= result <= all_ways(routes)
+
+  last = routes.last() else return 1
+  misses = if includes(present, last.source) { last.reach.no } else { last.reach.whole }
+  clean_ways(routes[..routes.size - 1], present) * misses.value()
+}
+
+// The law of total probability, over whether the point was reached.
+pub spec fn fit(point: Point, tally: Tally, present: Combination) -> Int {
+  claim result >= 0
+
+  clean = clean_ways(point.routes, present)
+  (all_ways(point.routes) - clean) * fit_if_reached(point.test, tally)
+    + clean * fit_if_clean(point.test, tally)
+}
+
+pub fn Finding.new(point: Point, tally: Tally) -> Finding {
+  claim result.point == point and result.tally == tally
+
+  false_positive = point.test.false_positive
+  false_negative = point.test.false_negative
+  swab_count = tally.positives + tally.negatives
+  if_reached = false_negative.no.pow(tally.positives)
+    .mul(false_negative.yes.pow(tally.negatives))
+    .mul(false_positive.whole.pow(swab_count))
+  if_clean = false_positive.yes.pow(tally.positives)
+    .mul(false_positive.no.pow(tally.negatives))
+    .mul(false_negative.whole.pow(swab_count))
+  Finding { point, tally, if_reached, if_clean }
+}
+
+pub fn Finding.likelihood(self, present: Combination) -> Nat {
+  claim result.value() == fit(@point, @tally, present)
+
+  var all = Nat.from_u64(1), clean = Nat.from_u64(1)
+  for at, route in @point.routes {
+    invariant all.value() == all_ways(@point.routes[..at])
+    invariant clean.value() == clean_ways(@point.routes[..at], present)
+
+    all = all.mul(route.reach.whole)
+    clean =
+      clean.mul(if includes(present, route.source) { route.reach.no } else { route.reach.whole })
+  }
+
+  reached = all.checked_sub(clean) else panic("the clean ways are among all ways")
+  reached.mul(@if_reached).add(clean.mul(@if_clean))
+}
+
+// One finding for each point that was swabbed, in the model's order.
+pub fn gather(points: [Point], results: [Swab]) -> List<Finding> {
+  claim result.map(finding => (finding.point, finding.tally)) == tested_points(points, results)
+
+  var findings = List<Finding>()
+  for at, point in points {
+    invariant findings.map(finding => (finding.point, finding.tally))
+      == tested_points(points[..at], results)
+
+    tally = swabs.tally(results, at)
+    if not tally.is_untested() { findings.push(Finding(point, tally)) }
+  }
+
+  findings
+}
+
+pub spec fn tested_points(points: [Point], results: [Swab]) -> [(Point, Tally)] {
+  last = points.last() else return []
+  at = points.size - 1
+  earlier = tested_points(points[..at], results)
+  if results.any(swab => swab.point == at) {
+    earlier + [(last, swabs.tally(results, at))]
+  } else {
+    earlier
+  }
+}
+
+// An untested point fits every combination equally, so leaving it out changes no odds.
+pub proof fn untested_is_no_evidence(point: Point, one: Combination, other: Combination) {
+  claim fit(point, Tally {}, one) == fit(point, Tally {}, other)
+}
+
+// A negative swab favors whichever combination is likelier to leave its point clean, as long as the
+// test is better than guessing.
+pub proof fn negative_is_evidence(point: Point, cleaner: Combination, dirtier: Combination) {
+  require point.test.is_better_than_guessing()
+  require clean_ways(point.routes, cleaner) > clean_ways(point.routes, dirtier)
+
+  claim fit(point, Tally { negatives: 1 }, cleaner) > fit(point, Tally { negatives: 1 }, dirtier)
+
+  spec one = Tally { negatives: 1 }
+  spec gap = fit_if_clean(point.test, one) - fit_if_reached(point.test, one)
+  prove gap > 0
+  prove fit(point, one, cleaner) - fit(point, one, dirtier)
+    == (clean_ways(point.routes, cleaner) - clean_ways(point.routes, dirtier)) * gap
+}
