@@ -1,0 +1,154 @@
+// Bayes' rule, summed exactly over every combination of sources.
+//
+// Combinations are visited one at a time and never stored, so memory doesn't grow with their
+// number.
+import big { Nat }
+import ./chance { Chance }
+import ./combination { Combination, SourceCount, SourceIndex, includes }
+import ./evidence { Finding, fit }
+import ./model { Sources }
+
+// The prior chance of a combination among the first `count` sources, times a fixed denominator.
+pub spec fn prior_of(sources: Sources, count: Int, present: Combination) -> Int {
+  claim result >= 0
+
+  if count <= 0 or count > sources.size { return 1 }
+  prior = sources[count - 1].prior
+  share = if includes(present, count - 1) { prior.yes } else { prior.no }
+  prior_of(sources, count - 1, present) * share.value()
+}
+
+pub spec fn fit_of_all(findings: [Finding], present: Combination) -> Int {
+  claim result >= 0
+
+  last = findings.last() else return 1
+  fit_of_all(findings[..findings.size - 1], present) * fit(last.point, last.tally, present)
+}
+
+// The chance that exactly this combination is present and gives these results, times a fixed
+// denominator.
+pub spec fn weight_of(sources: Sources, findings: [Finding], present: Combination) -> Int {
+  claim result >= 0
+
+  prior_of(sources, sources.size, present) * fit_of_all(findings, present)
+}
+
+// The total weight of the first `count` combinations.
+pub spec fn total_weight(sources: Sources, findings: [Finding], count: Combination) -> Int {
+  range_list(0, count).sum(present => weight_of(sources, findings, present))
+}
+
+// The same, for just those that include `source`.
+pub spec fn source_weight(
+  sources: Sources,
+  findings: [Finding],
+  count: Combination,
+  source: SourceIndex,
+) -> Int {
+  range_list(0, count).sum(present => if includes(present, source) {
+    weight_of(sources, findings, present)
+  } else {
+    0
+  })
+}
+
+pub fn prior_weight(sources: Sources, present: Combination) -> Nat {
+  claim result.value() == prior_of(sources, sources.size, present)
+
+  var product = Nat.from_u64(1)
+  for at, source in sources {
+    invariant product.value() == prior_of(sources, at, present)
+
+    product = product.mul(if includes(present, at) { source.prior.yes } else { source.prior.no })
+  }
+
+  product
+}
+
+pub fn weight(sources: Sources, findings: [Finding], present: Combination) -> Nat {
+  claim result.value() == weight_of(sources, findings, present)
+
+  prior = prior_weight(sources, present)
+  var likelihood = Nat.from_u64(1)
+  for at, finding in findings {
+    invariant likelihood.value() == fit_of_all(findings[..at], present)
+
+    likelihood = likelihood.mul(finding.likelihood(present))
+  }
+
+  prior.mul(likelihood)
+}
+
+// Running totals of weights: over all combinations, and over those that include each source.
+pub type Sums { pub readonly total: Nat, pub readonly by_source: List<Nat> }
+  claim @by_source.size <= combination.max_sources
+  claim every sum in @by_source { sum.value() <= @total.value() }
+
+pub fn Sums.new(sources: SourceCount) -> Sums {
+  claim result.total.value() == 0 and result.by_source.size == sources
+
+  Sums { total: Nat.zero(), by_source: List.filled(sources, Nat.zero()) }
+}
+
+pub fn Sums.add(edit self, present: Combination, amount: Nat) {
+  claim @total.value() == (old @total).value() + amount.value()
+  claim @by_source.size == (old @by_source).size
+  claim every source, sum in @by_source {
+    sum.value()
+      == (old @by_source)[source].value()
+        + if includes(present, source) { amount.value() } else { 0 }
+  }
+
+  @total = @total.add(amount)
+  for source in 0..@by_source.size {
+    if includes(present, source) { @by_source[source] = @by_source[source].add(amount) }
+  }
+}
+
+// The chance of each source, in the model's order, and the total weight that they're shares of.
+pub data Odds { total: Nat, of_source: List<Chance> }
+
+// Returns none if nothing has any weight.
+pub fn Sums.odds(self) -> Odds? {
+  claim (result is none) == (@total.value() == 0)
+  claim if result is some(odds) {
+    odds.total == @total
+      and odds.of_source.size == @by_source.size
+      and every source, share in odds.of_source {
+        share.yes == @by_source[source] and share.whole == @total
+      }
+  }
+
+  if @total.is_zero() { return none }
+  of_source = @by_source.map(sum => Chance.of(sum, @total) else panic("a part is within the total"))
+  Odds { total: @total, of_source }
+}
+
+// Returns none if the results are impossible under the model.
+pub fn weigh(sources: Sources, findings: [Finding]) -> Odds? {
+  spec all = 1 << sources.size
+  claim (result is none) == every present in 0..all { weight_of(sources, findings, present) == 0 }
+  claim if result is some(odds) {
+    odds.total.value() == total_weight(sources, findings, all)
+      and odds.of_source.size == sources.size
+      and every source, share in odds.of_source {
+        share.yes.value() == source_weight(sources, findings, all, source)
+          and share.whole == odds.total
+      }
+  }
+
+  var sums = Sums(sources.size)
+  for present in 0..combination.count(sources.size) {
+    invariant sums.by_source.size == sources.size
+    invariant sums.total.value() == total_weight(sources, findings, present)
+    invariant (sums.total.value() == 0)
+      == every done in 0..present { weight_of(sources, findings, done) == 0 }
+    invariant every source, sum in sums.by_source {
+      sum.value() == source_weight(sources, findings, present, source)
+    }
+
+    sums.add(present, weight(sources, findings, present))
+  }
+
+  sums.odds()
+}

@@ -1,0 +1,51 @@
+import ./model_file
+import ./small_world { World }
+import ./swabs
+
+// Either source explains a positive at the mixer, but only the gloves reach the packer.
+const two_sources = """
+  allergen: sesame
+  test strip: false positive 10%, false negative 20%
+  test perfect: false positive 0, false negative 0
+  point mixer: perfect
+  point packer: strip
+  point office: perfect
+  source tahini: 1/2
+    reaches mixer: 1
+  source gloves: 1/4
+    reaches mixer: 1
+    reaches packer: 1
+  """
+
+fn fractions(results: Str) -> Text {
+  parsed = model_file.parse(two_sources)
+  findings = evidence.gather(parsed.points, swabs.parse(results, parsed.points))
+  odds = weigh(parsed.sources, findings) else return "impossible"
+  odds.of_source.map(share => share.fraction()).join(" ")
+}
+
+test "with no results, the odds are the priors" {
+  expect fractions(each("", "packer: untested")) == "1/2 1/4"
+}
+
+// Tahini alone has 3/8, the gloves alone 1/8 and both 1/8.
+test "sources can be present together, so their odds may add up to more than 1" {
+  expect fractions("mixer: positive") == "4/5 2/5"
+}
+
+// The negative leaves 9/10 of tahini alone, and 2/10 of the others: 27, 2 and 2.
+test "a negative counts against one source, and so for another" {
+  expect fractions("mixer: positive\npacker: negative") == "29/31 4/31"
+}
+
+test "results that can't happen have no odds" {
+  expect fractions(each("office: positive", "mixer: positive\nmixer: negative")) == "impossible"
+}
+
+test "the odds match the slow model" (world: World) {
+  odds = weigh(world.model().sources, world.findings())
+  expect (odds is none) == (world.joint(world.taken).sum() == 0)
+  if odds is some(found) {
+    expect found.of_source.map(share => share.fraction()) == world.source_fractions(world.taken)
+  }
+}
