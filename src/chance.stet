@@ -45,6 +45,11 @@ fn Chance.in_lowest_terms(self) -> Chance {
   Chance.of(yes.quotient, whole.quotient) else panic("reducing a fraction keeps its value")
 }
 
+// Returns -1, 0 or 1 as this is less likely than `other`, exactly as likely or likelier.
+pub fn Chance.compare(self, other: Chance) -> Int {
+  @yes.mul(other.whole).compare(other.yes.mul(@whole))
+}
+
 // The exact value in lowest terms, such as 3/8. Certainty is 1/1, and impossibility is 0/1.
 pub fn Chance.fraction(self) -> Text {
   reduced = @in_lowest_terms()

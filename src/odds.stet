@@ -108,6 +108,13 @@ pub fn Sums.add(edit self, present: Combination, amount: Nat) {
 // The chance of each source, in the model's order, and the total weight that they're shares of.
 pub data Odds { total: Nat, of_source: List<Chance> }
 
+// The positions of the sources. Those that tie stay in the model's order.
+pub fn Odds.likeliest_first(self) -> List<Int> {
+  var order = List.filled_by(@of_source.size, source => source)
+  order.sort_with((a, b) => @of_source[a].compare(@of_source[b]) > 0)
+  order
+}
+
 // Returns none if nothing has any weight.
 pub fn Sums.odds(self) -> Odds? {
   claim (result is none) == (@total.value() == 0)

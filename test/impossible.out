@@ -1,0 +1,11 @@
+Looking for sesame: 2 sources, in 4 combinations
+Swabs: 2 positive and 1 negative, at 3 of 3 points
+
+IMPOSSIBLE UNDER THIS MODEL
+  No combination of the listed sources could give these results, so nothing is
+  ranked.
+  Look for a source or a route that isn't listed, a chance of 0% or 100% that's
+  too sure, or a result that was entered wrongly.
+
+These odds only compare the listed sources, using the chances that you gave.
+No swab result, and nothing in this report, clears any product for release.

@@ -1,0 +1,12 @@
+Looking for sesame: 2 sources, in 4 combinations
+Swabs: 1 positive and 1 negative, at 2 of 3 points
+
+SOURCES
+  The chance that each is present. Several can be, so these needn't add to 100%.
+
+  Rank  Source  Before     Now
+     1  tahini  50.00%  93.55%
+     2  gloves  25.00%  12.90%
+
+These odds only compare the listed sources, using the chances that you gave.
+No swab result, and nothing in this report, clears any product for release.
