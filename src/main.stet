@@ -12,9 +12,10 @@ import ./swabs
 data Options {
   model: cli.File,           // the sources, swab points and tests
   results: cli.FileOrDash?,  // a line for each swab, such as "mixer: positive"; - is standard input
+  top: report.RowCount = 5,  // how many explanations to list
 }
 
-Options is cli.Cli { model as "MODEL", results as "RESULTS" }
+Options is cli.Cli { model as "MODEL", results as "RESULTS", top as "-n --top N" }
 
 const exit_impossible: u8 = 1
 const exit_bad_input: u8 = 2
@@ -46,7 +47,8 @@ fn run(options: Options) -> u8 {
     []
   }
 
-  written = report.write(model, evidence.gather(model.points, results))
+  detail = report.Detail { top: options.top }
+  written = report.write(model, evidence.gather(model.points, results), detail)
   io.write_stdout(written.text) catch e {
     fail Failure { exit_code: exit_output_lost, message: "the report is incomplete: {e}" }
   }

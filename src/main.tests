@@ -56,6 +56,20 @@ test "sources that tie share a rank" with scenarios {
   })
 }
 
+test "explanations past --top are added up in one row" with scenarios {
+  with_model(two_sources, () => {
+    expect run_command("model --top 1").stdout.contains("62.50%  (3 other explanations)")
+    expect run_command("model --top 0").exit_code == 2
+  })
+}
+
+test "a positive that's put down to a false alarm comes with a warning" with scenarios {
+  with_model(two_sources, () => {
+    expect run_on("mixer: negative\npacker: positive").stdout.contains("false alarm")
+    expect not run_on(each("mixer: negative", "mixer: positive")).stdout.contains("false alarm")
+  })
+}
+
 test "even with every source ruled out, no product is called safe" with scenarios {
   with_model(two_sources, () => {
     printed = run_on("mixer: negative\npacker: negative\noffice: negative").stdout

@@ -108,6 +108,11 @@ pub fn Sums.add(edit self, present: Combination, amount: Nat) {
 // The chance of each source, in the model's order, and the total weight that they're shares of.
 pub data Odds { total: Nat, of_source: List<Chance> }
 
+// The chance of some combinations, given their weight under the same findings.
+pub fn Odds.share(self, part: Nat) -> Chance {
+  Chance.of(part, @total) else panic("a part is within the total")
+}
+
 // The positions of the sources. Those that tie stay in the model's order.
 pub fn Odds.likeliest_first(self) -> List<Int> {
   var order = List.filled_by(@of_source.size, source => source)

@@ -2,9 +2,15 @@
 import ./chance { Chance }
 import ./combination
 import ./evidence { Finding }
+import ./explanations { Ranking }
 import ./layout { columns, heading, paragraph }
 import ./model { Model }
 import ./odds { Odds }
+
+pub type RowCount = Int where it >= 1, "has to be 1 or more"
+
+// `top` is the most rows that a table may have, apart from the sources'.
+pub data Detail { top: RowCount }
 
 pub data Report { text: Text, is_impossible: Bool }
 
@@ -15,11 +21,16 @@ pub const caution = """
 
   """
 
-pub fn write(model: Model, findings: [Finding]) -> Report {
+pub fn write(model: Model, findings: [Finding], detail: Detail) -> Report {
   claim result.text.ends_with(caution)
 
   weighed = odds.weigh(model.sources, findings)
-  body = if weighed is some(found) { ranking(model, found) } else { impossibility() }
+  body = if weighed is some(found) {
+    analysis(model, findings, found, detail)
+  } else {
+    impossibility()
+  }
+
   Report { text: summary(model, findings) + body + caution, is_impossible: weighed is none }
 }
 
@@ -43,7 +54,10 @@ fn impossibility() -> Text {
     )
 }
 
-fn ranking(model: Model, found: Odds) -> Text { source_section(model, found) }
+fn analysis(model: Model, findings: [Finding], found: Odds, detail: Detail) -> Text {
+  ranking = explanations.rank(model.sources, findings, found, detail.top)
+  source_section(model, found) + explanation_section(model, findings, ranking)
+}
 
 fn source_section(model: Model, found: Odds) -> Text {
   order = found.likeliest_first()
@@ -58,6 +72,35 @@ fn source_section(model: Model, found: Odds) -> Text {
     + paragraph("The chance that each is present. Several can be, so these needn't add to 100%.")
     + "\n"
     + columns(rows, [:right, :left, :right, :right])
+}
+
+fn explanation_section(model: Model, findings: [Finding], ranking: Ranking) -> Text {
+  ranks = rank_labels(ranking.best.map(explanation => explanation.chance))
+  var rows: List<List<Text>> = [["Rank", "Chance", "Sources present"]]
+  for at, explanation in ranking.best {
+    rows.push([ranks[at], explanation.chance.percent(), explanation.describe(model.sources)])
+  }
+
+  if ranking.others > 0 {
+    others = ranking.others.with_noun("other explanation", "other explanations")
+    rows.push(["", ranking.chance_of_others.percent(), "({others})"])
+  }
+
+  heading("WHOLE EXPLANATIONS")
+    + paragraph("The chance that exactly these sources are present, and no others.")
+    + "\n"
+    + columns(rows, [:right, :right, :left])
+    + unlisted_source_warning(findings, ranking)
+}
+
+// The model can only put a positive that it can't explain down to a false alarm, which would be a
+// dangerous thing to leave unsaid.
+fn unlisted_source_warning(findings: [Finding], ranking: Ranking) -> Text {
+  is_none_likeliest = ranking.best.first()?.present == some(0)
+  if not is_none_likeliest or findings.all(finding => finding.tally.positives == 0) { return "" }
+  "\n" + paragraph(
+    "The first explanation takes every positive for a false alarm. A source that isn't listed could also have caused them, and hasn't been weighed."
+  )
 }
 
 // Numbers chances that are sorted. Those that are exactly equal share a rank, as in 1, 2, 2, 4.

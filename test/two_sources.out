@@ -8,5 +8,13 @@ SOURCES
      1  tahini  50.00%  93.55%
      2  gloves  25.00%  12.90%
 
+WHOLE EXPLANATIONS
+  The chance that exactly these sources are present, and no others.
+
+  Rank  Chance  Sources present
+     1  87.10%  tahini
+     2   6.45%  gloves
+     2   6.45%  gloves + tahini
+
 These odds only compare the listed sources, using the chances that you gave.
 No swab result, and nothing in this report, clears any product for release.
