@@ -13,9 +13,12 @@ data Options {
   model: cli.File,           // the sources, swab points and tests
   results: cli.FileOrDash?,  // a line for each swab, such as "mixer: positive"; - is standard input
   top: report.RowCount = 5,  // how many explanations to list
+  brief: Bool,               // leave out the exact fractions
 }
 
-Options is cli.Cli { model as "MODEL", results as "RESULTS", top as "-n --top N" }
+Options is cli.Cli {
+  model as "MODEL", results as "RESULTS", top as "-n --top N", brief as "-b --brief"
+}
 
 const exit_impossible: u8 = 1
 const exit_bad_input: u8 = 2
@@ -47,7 +50,7 @@ fn run(options: Options) -> u8 {
     []
   }
 
-  detail = report.Detail { top: options.top }
+  detail = report.Detail { top: options.top, has_fractions: not options.brief }
   written = report.write(model, evidence.gather(model.points, results), detail)
   io.write_stdout(written.text) catch e {
     fail Failure { exit_code: exit_output_lost, message: "the report is incomplete: {e}" }

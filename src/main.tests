@@ -70,6 +70,23 @@ test "a positive that's put down to a false alarm comes with a warning" with sce
   })
 }
 
+test "--brief leaves out the fractions, and nothing else" with scenarios {
+  with_model(two_sources, () => {
+    (before_fractions, _) = run_command("model").stdout.cut_text("\nEXACT FRACTIONS")
+    expect run_command("model --brief").stdout == before_fractions + report.caution
+  })
+}
+
+test "the printed fractions match the slow model" (world: World) with scenarios {
+  if world.joint(world.taken).sum() == 0 { return }
+  with_model(world.model_text(), () => {
+    printed = run_on(results_text(world.taken)).stdout
+    for source, fraction in world.source_fractions(world.taken) {
+      expect printed.contains("\n  s{source}  {fraction}\n")
+    }
+  })
+}
+
 test "even with every source ruled out, no product is called safe" with scenarios {
   with_model(two_sources, () => {
     printed = run_on("mixer: negative\npacker: negative\noffice: negative").stdout

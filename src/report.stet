@@ -10,7 +10,7 @@ import ./odds { Odds }
 pub type RowCount = Int where it >= 1, "has to be 1 or more"
 
 // `top` is the most rows that a table may have, apart from the sources'.
-pub data Detail { top: RowCount }
+pub data Detail { top: RowCount, has_fractions: Bool }
 
 pub data Report { text: Text, is_impossible: Bool }
 
@@ -56,7 +56,9 @@ fn impossibility() -> Text {
 
 fn analysis(model: Model, findings: [Finding], found: Odds, detail: Detail) -> Text {
   ranking = explanations.rank(model.sources, findings, found, detail.top)
-  source_section(model, found) + explanation_section(model, findings, ranking)
+  var text = source_section(model, found) + explanation_section(model, findings, ranking)
+  if detail.has_fractions { text += fraction_section(model, found, ranking) }
+  text
 }
 
 fn source_section(model: Model, found: Odds) -> Text {
@@ -101,6 +103,20 @@ fn unlisted_source_warning(findings: [Finding], ranking: Ranking) -> Text {
   "\n" + paragraph(
     "The first explanation takes every positive for a false alarm. A source that isn't listed could also have caused them, and hasn't been weighed."
   )
+}
+
+// Fractions can run to hundreds of digits, so they're kept out of the other tables.
+fn fraction_section(model: Model, found: Odds, ranking: Ranking) -> Text {
+  source_rows: List<List<Text>> = found.likeliest_first()
+    .map(index => [model.sources[index].name, found.of_source[index].fraction()])
+  explanation_rows: List<List<Text>> = ranking.best.map(explanation => [
+    explanation.describe(model.sources),
+    explanation.chance.fraction(),
+  ])
+  heading("EXACT FRACTIONS: SOURCES")
+    + columns(source_rows, [])
+    + heading("EXACT FRACTIONS: WHOLE EXPLANATIONS")
+    + columns(explanation_rows, [])
 }
 
 // Numbers chances that are sorted. Those that are exactly equal share a rank, as in 1, 2, 2, 4.

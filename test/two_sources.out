@@ -16,5 +16,14 @@ WHOLE EXPLANATIONS
      2   6.45%  gloves
      2   6.45%  gloves + tahini
 
+EXACT FRACTIONS: SOURCES
+  tahini  29/31
+  gloves  4/31
+
+EXACT FRACTIONS: WHOLE EXPLANATIONS
+  tahini           27/31
+  gloves           2/31
+  gloves + tahini  2/31
+
 These odds only compare the listed sources, using the chances that you gave.
 No swab result, and nothing in this report, clears any product for release.
