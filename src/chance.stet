@@ -50,6 +50,13 @@ pub fn Chance.compare(self, other: Chance) -> Int {
   @yes.mul(other.whole).compare(other.yes.mul(@whole))
 }
 
+// How far apart two chances are.
+pub fn Chance.distance(self, other: Chance) -> Chance {
+  difference = @yes.mul(other.whole).to_integer().sub(other.yes.mul(@whole).to_integer())
+  Chance.of(difference.magnitude, @whole.mul(other.whole))
+    else panic("two chances are at most 1 apart")
+}
+
 // The exact value in lowest terms, such as 3/8. Certainty is 1/1, and impossibility is 0/1.
 pub fn Chance.fraction(self) -> Text {
   reduced = @in_lowest_terms()

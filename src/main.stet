@@ -12,7 +12,7 @@ import ./swabs
 data Options {
   model: cli.File,           // the sources, swab points and tests
   results: cli.FileOrDash?,  // a line for each swab, such as "mixer: positive"; - is standard input
-  top: report.RowCount = 5,  // how many explanations to list
+  top: report.RowCount = 5,  // how many explanations and points to list
   brief: Bool,               // leave out the exact fractions
 }
 

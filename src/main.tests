@@ -70,6 +70,12 @@ test "a positive that's put down to a false alarm comes with a warning" with sce
   })
 }
 
+test "a result that moves nothing says so" with scenarios {
+  with_model(two_sources, () => {
+    expect run_on("office: negative").stdout.contains("office  1 negative  (none moved)\n")
+  })
+}
+
 test "--brief leaves out the fractions, and nothing else" with scenarios {
   with_model(two_sources, () => {
     (before_fractions, _) = run_command("model").stdout.cut_text("\nEXACT FRACTIONS")

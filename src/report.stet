@@ -3,6 +3,7 @@ import ./chance { Chance }
 import ./combination
 import ./evidence { Finding }
 import ./explanations { Ranking }
+import ./influence { Move }
 import ./layout { columns, heading, paragraph }
 import ./model { Model }
 import ./odds { Odds }
@@ -57,6 +58,10 @@ fn impossibility() -> Text {
 fn analysis(model: Model, findings: [Finding], found: Odds, detail: Detail) -> Text {
   ranking = explanations.rank(model.sources, findings, found, detail.top)
   var text = source_section(model, found) + explanation_section(model, findings, ranking)
+  if not findings.is_empty() {
+    text += influence_section(model, findings, found, detail.top)
+  }
+
   if detail.has_fractions { text += fraction_section(model, found, ranking) }
   text
 }
@@ -104,6 +109,30 @@ fn unlisted_source_warning(findings: [Finding], ranking: Ranking) -> Text {
     "The first explanation takes every positive for a false alarm. A source that isn't listed could also have caused them, and hasn't been weighed."
   )
 }
+
+fn influence_section(model: Model, findings: [Finding], found: Odds, top: RowCount) -> Text {
+  var rows: List<List<Text>> = [["Point", "Results", "Source", "If first", "If last"]]
+  for one in influence.rank(model.sources, findings, found).first_items(top) {
+    finding = findings[one.finding]
+    var row: List<Text> = [finding.point.name, finding.tally.describe()]
+    if one.furthest.yes.is_zero() {
+      row.push("(none moved)")
+    } else {
+      row.append([model.sources[one.source].name, arrow(one.if_first), arrow(one.if_last)])
+    }
+
+    rows.push(row)
+  }
+
+  heading("RESULTS THAT MOVED THE ODDS MOST")
+    + paragraph(
+      "The source that each point's results move furthest, and how they would move it if they came first, before all other results, or last."
+    )
+    + "\n"
+    + columns(rows, [])
+}
+
+fn arrow(move: Move) -> Text { "{move.before.percent()} -> {move.after.percent()}" }
 
 // Fractions can run to hundreds of digits, so they're kept out of the other tables.
 fn fraction_section(model: Model, found: Odds, ranking: Ranking) -> Text {

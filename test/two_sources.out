@@ -16,6 +16,14 @@ WHOLE EXPLANATIONS
      2   6.45%  gloves
      2   6.45%  gloves + tahini
 
+RESULTS THAT MOVED THE ODDS MOST
+  The source that each point's results move furthest, and how they would move it
+  if they came first, before all other results, or last.
+
+  Point   Results     Source  If first          If last
+  mixer   1 positive  tahini  50.00% -> 80.00%  50.00% -> 93.55%
+  packer  1 negative  gloves  25.00% -> 6.90%   40.00% -> 12.90%
+
 EXACT FRACTIONS: SOURCES
   tahini  29/31
   gloves  4/31
