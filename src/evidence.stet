@@ -95,31 +95,27 @@ pub fn Finding.likelihood(self, present: Combination) -> Nat {
   reached.mul(@if_reached).add(clean.mul(@if_clean))
 }
 
-// One finding for each point that was swabbed, in the model's order.
+// One finding for each point, in the model's order, whether or not it was swabbed.
 pub fn gather(points: [Point], results: [Swab]) -> List<Finding> {
-  claim result.map(finding => (finding.point, finding.tally)) == tested_points(points, results)
-
-  var findings = List<Finding>()
-  for at, point in points {
-    invariant findings.map(finding => (finding.point, finding.tally))
-      == tested_points(points[..at], results)
-
-    tally = swabs.tally(results, at)
-    if not tally.is_untested() { findings.push(Finding(point, tally)) }
+  claim result.size == points.size
+  claim every at, finding in result {
+    finding.point == points[at] and finding.tally == swabs.tally(results, at)
   }
 
-  findings
+  List.filled_by(points.size, at => Finding(points[at], swabs.tally(results, at)))
 }
 
-pub spec fn tested_points(points: [Point], results: [Swab]) -> [(Point, Tally)] {
-  last = points.last() else return []
-  at = points.size - 1
-  earlier = tested_points(points[..at], results)
-  if results.any(swab => swab.point == at) {
-    earlier + [(last, swabs.tally(results, at))]
-  } else {
-    earlier
-  }
+// The report is made from the findings alone, so it can't depend on the order either.
+pub proof fn findings_ignore_order(points: [Point], results: [Swab], reordered: [Swab]) {
+  require is_permutation(results, reordered)
+
+  claim gather(points, results) == gather(points, reordered)
+}
+
+pub fn tested_only(findings: [Finding]) -> List<Finding> {
+  claim result == findings.filter(finding => finding.tally.positives + finding.tally.negatives > 0)
+
+  findings.filter(finding => not finding.tally.is_untested())
 }
 
 // An untested point fits every combination equally, so leaving it out changes no odds.

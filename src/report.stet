@@ -22,9 +22,11 @@ pub const caution = """
 
   """
 
-pub fn write(model: Model, findings: [Finding], detail: Detail) -> Report {
+// `every_point` has a finding for each of the model's points.
+pub fn write(model: Model, every_point: [Finding], detail: Detail) -> Report {
   claim result.text.ends_with(caution)
 
+  findings = evidence.tested_only(every_point)
   weighed = odds.weigh(model.sources, findings)
   body = if weighed is some(found) {
     analysis(model, findings, found, detail)

@@ -47,7 +47,9 @@ pub fn results_text(taken: [Taken]) -> Text {
 // The world as the program reads it.
 pub fn World.model(self) -> Model { model_file.parse(@model_text()) }
 
-pub fn World.findings(self) -> List<Finding> {
+pub fn World.findings(self) -> List<Finding> { evidence.tested_only(@every_point()) }
+
+pub fn World.every_point(self) -> List<Finding> {
   points = @model().points
   evidence.gather(points, swabs.parse(results_text(@taken), points))
 }
