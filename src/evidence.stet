@@ -6,7 +6,7 @@
 import big { Nat, power }
 import ./combination { Combination, includes }
 import ./model { Point, Route, Test }
-import ./swabs { Swab, Tally }
+import ./swabs { Reading, Swab, Tally }
 
 // A point with its results, and their likelihood if some source reached it and if none did.
 pub type Finding {
@@ -76,6 +76,17 @@ pub fn Finding.new(point: Point, tally: Tally) -> Finding {
     .mul(false_positive.no.pow(tally.negatives))
     .mul(false_negative.whole.pow(swab_count))
   Finding { point, tally, if_reached, if_clean }
+}
+
+// What the finding would be after one more swab.
+pub fn Finding.after(self, reading: Reading) -> Finding {
+  var tally = @tally
+  match reading {
+    :positive => tally.positives += 1
+    :negative => tally.negatives += 1
+  }
+
+  Finding(@point, tally)
 }
 
 pub fn Finding.likelihood(self, present: Combination) -> Nat {
