@@ -14,6 +14,20 @@ import ./odds { Odds, Sums }
 
 pub data Move { before: Chance, after: Chance }
 
+fn Move.length(self) -> Chance { @before.distance(@after) }
+
+// Returns the position of the first, if several tie.
+pub fn find_longest(moves: [Move]) -> Int {
+  require not moves.is_empty()
+
+  var longest = 0
+  for at, move in moves {
+    if move.length().compare(moves[longest].length()) > 0 { longest = at }
+  }
+
+  longest
+}
+
 // The source that a finding moves furthest, and how. Both are positions in the lists given to
 // `rank`.
 pub data Influence { finding: Int, source: Int, if_first: Move, if_last: Move, furthest: Chance }
@@ -40,9 +54,8 @@ pub fn rank(sources: Sources, findings: [Finding], found: Odds) -> List<Influenc
 }
 
 fn longer_of(one: Move, other: Move) -> Chance {
-  first = one.before.distance(one.after)
-  second = other.before.distance(other.after)
-  if first.compare(second) >= 0 { first } else { second }
+  moves = [one, other]
+  moves[find_longest(moves)].length()
 }
 
 fn sort_furthest_first(edit influences: [Influence]) {

@@ -76,6 +76,21 @@ test "a result that moves nothing says so" with scenarios {
   })
 }
 
+test "a first swab is recommended before there are any results" with scenarios {
+  with_model(two_sources, () => {
+    printed = run_command("model").stdout
+    expect printed.contains("NEXT SWAB: mixer\n")
+    expect printed.contains("positive     62.50%  tahini, 50.00% -> 80.00%")
+    expect printed.contains("0.954  mixer   perfect  untested")
+  })
+}
+
+test "no swab is recommended when none would tell anything" with scenarios {
+  with_model(two_sources, () => {
+    expect run_on("mixer: negative").stdout.contains("NEXT SWAB: no recommendation\n")
+  })
+}
+
 test "--brief leaves out the fractions, and nothing else" with scenarios {
   with_model(two_sources, () => {
     (before_fractions, _) = run_command("model").stdout.cut_text("\nEXACT FRACTIONS")

@@ -6,6 +6,7 @@ import ./explanations { Ranking }
 import ./influence { Move }
 import ./layout { columns, heading, paragraph }
 import ./model { Model }
+import ./next_swab { Outcome, nanobits_per_bit }
 import ./odds { Odds }
 
 pub type RowCount = Int where it >= 1, "has to be 1 or more"
@@ -29,7 +30,7 @@ pub fn write(model: Model, every_point: [Finding], detail: Detail) -> Report {
   findings = evidence.tested_only(every_point)
   weighed = odds.weigh(model.sources, findings)
   body = if weighed is some(found) {
-    analysis(model, findings, found, detail)
+    analysis(model, every_point, found, detail)
   } else {
     impossibility()
   }
@@ -57,13 +58,15 @@ fn impossibility() -> Text {
     )
 }
 
-fn analysis(model: Model, findings: [Finding], found: Odds, detail: Detail) -> Text {
+fn analysis(model: Model, every_point: [Finding], found: Odds, detail: Detail) -> Text {
+  findings = evidence.tested_only(every_point)
   ranking = explanations.rank(model.sources, findings, found, detail.top)
   var text = source_section(model, found) + explanation_section(model, findings, ranking)
   if not findings.is_empty() {
     text += influence_section(model, findings, found, detail.top)
   }
 
+  text += next_swab_section(model, every_point, found, detail.top)
   if detail.has_fractions { text += fraction_section(model, found, ranking) }
   text
 }
@@ -135,6 +138,57 @@ fn influence_section(model: Model, findings: [Finding], found: Odds, top: RowCou
 }
 
 fn arrow(move: Move) -> Text { "{move.before.percent()} -> {move.after.percent()}" }
+
+fn next_swab_section(model: Model, every_point: [Finding], found: Odds, top: RowCount) -> Text {
+  candidates = next_swab.rank(model.sources, every_point, found)
+  best = candidates.first() else return heading("NEXT SWAB: no recommendation")
+    + paragraph("No swab at a listed point is expected to move the odds measurably.")
+
+  var outcome_rows: List<List<Text>> = [["If it reads", "Chance", "Source moved most"]]
+  for outcome in next_swab.outcomes(model.sources, every_point, best.point) {
+    outcome_rows.push([
+      outcome.reading.name,
+      outcome.chance.percent(),
+      largest_move(model, found, outcome),
+    ])
+  }
+
+  var point_rows: List<List<Text>> = [["Bits", "Point", "Test", "So far"]]
+  for candidate in candidates.first_items(top) {
+    finding = every_point[candidate.point]
+    point = finding.point
+    point_rows.push([
+      bits(candidate.nanobits),
+      point.name,
+      point.test.name,
+      finding.tally.describe(),
+    ])
+  }
+
+  heading("NEXT SWAB: {model.points[best.point].name}")
+    + columns(outcome_rows, [:left, :right, :left])
+    + "\n"
+    + paragraph(
+      "What one more swab is expected to tell about which sources are present. One bit, the most that a swab can give, settles a fifty-fifty question."
+    )
+    + "\n"
+    + columns(point_rows, [:right])
+}
+
+fn largest_move(model: Model, found: Odds, outcome: Outcome) -> Text {
+  moves = List.filled_by(model.sources.size, source => Move {
+    before: found.of_source[source],
+    after: outcome.then.of_source[source],
+  })
+
+  source = influence.find_longest(moves)
+  "{model.sources[source].name}, {arrow(moves[source])}"
+}
+
+fn bits(nanobits: Int) -> Text {
+  if nanobits < nanobits_per_bit / 1000 { return "<0.001" }
+  (F64(nanobits) / F64(nanobits_per_bit)).to_fixed(3)
+}
 
 // Fractions can run to hundreds of digits, so they're kept out of the other tables.
 fn fraction_section(model: Model, found: Odds, ranking: Ranking) -> Text {

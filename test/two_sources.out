@@ -24,6 +24,17 @@ RESULTS THAT MOVED THE ODDS MOST
   mixer   1 positive  tahini  50.00% -> 80.00%  50.00% -> 93.55%
   packer  1 negative  gloves  25.00% -> 6.90%   40.00% -> 12.90%
 
+NEXT SWAB: packer
+  If it reads  Chance  Source moved most
+  positive     19.03%  gloves, 12.90% -> 54.24%
+  negative     80.97%  gloves, 12.90% -> 3.19%
+
+  What one more swab is expected to tell about which sources are present. One
+  bit, the most that a swab can give, settles a fifty-fifty question.
+
+   Bits  Point   Test   So far
+  0.201  packer  strip  1 negative
+
 EXACT FRACTIONS: SOURCES
   tahini  29/31
   gloves  4/31
