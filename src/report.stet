@@ -1,6 +1,7 @@
 // Puts the odds into words.
 import ./chance { Chance }
 import ./combination
+import ./conflict
 import ./evidence { Finding }
 import ./explanations { Ranking }
 import ./influence { Move }
@@ -32,7 +33,7 @@ pub fn write(model: Model, every_point: [Finding], detail: Detail) -> Report {
   body = if weighed is some(found) {
     analysis(model, every_point, found, detail)
   } else {
-    impossibility()
+    impossibility(model, findings)
   }
 
   Report { text: summary(model, findings) + body + caution, is_impossible: weighed is none }
@@ -48,11 +49,16 @@ fn summary(model: Model, findings: [Finding]) -> Text {
     + "Swabs: {positives} positive and {negatives} negative, at {findings.size} of {points}\n"
 }
 
-fn impossibility() -> Text {
+fn impossibility(model: Model, findings: [Finding]) -> Text {
+  rows: List<List<Text>> = conflict.narrow(model.sources, findings)
+    .map(finding => [finding.point.name, finding.tally.describe()])
   heading("IMPOSSIBLE UNDER THIS MODEL")
     + paragraph(
-      "No combination of the listed sources could give these results, so nothing is ranked."
+      "No combination of the listed sources could give these results, so nothing is ranked. This much is already impossible:"
     )
+    + "\n"
+    + columns(rows, [])
+    + "\n"
     + paragraph(
       "Look for a source or a route that isn't listed, a chance of 0% or 100% that's too sure, or a result that was entered wrongly."
     )

@@ -3,7 +3,10 @@ Swabs: 2 positive and 1 negative, at 3 of 3 points
 
 IMPOSSIBLE UNDER THIS MODEL
   No combination of the listed sources could give these results, so nothing is
-  ranked.
+  ranked. This much is already impossible:
+
+  office  1 positive
+
   Look for a source or a route that isn't listed, a chance of 0% or 100% that's
   too sure, or a result that was entered wrongly.
 

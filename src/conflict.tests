@@ -1,0 +1,32 @@
+import ./model_file
+import ./small_world { World }
+import ./swabs
+
+test "two results that are each possible can conflict" {
+  parsed = model_file.parse("""
+    allergen: sesame
+    test lab: false positive 0, false negative 0
+    point mixer: lab
+    point office: lab
+    point scale: lab
+    source tahini: 1/2
+      reaches mixer: 1/2
+      reaches scale: 1
+    """)
+  results = swabs.parse("scale: negative\noffice: negative\nmixer: positive", parsed.points)
+  conflict = narrow(parsed.sources, evidence.gather(parsed.points, results))
+  expect conflict.map(finding => finding.point.name) == ["mixer", "scale"]
+}
+
+fn is_impossible_at(world: World, names: [Text]) -> Bool {
+  world.joint(world.taken.filter(swab => names.has("p{swab.point}"))).sum() == 0
+}
+
+test "in the slow model, a conflict is impossible and needs each of its points" (world: World) {
+  if world.joint(world.taken).sum() > 0 { return }
+  names = narrow(world.model().sources, world.findings()).map(finding => finding.point.name)
+  expect is_impossible_at(world, names)
+  for spared in names {
+    expect not is_impossible_at(world, names.filter(name => name != spared))
+  }
+}
