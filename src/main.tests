@@ -91,6 +91,15 @@ test "no swab is recommended when none would tell anything" with scenarios {
   })
 }
 
+test "a test that's no better than guessing is pointed out" with scenarios {
+  with_model(two_sources, () => {
+    write_file("swapped", two_sources.replace("negative 20%", each("negative 90%", "negative 95%")))
+    write_file("poor", two_sources.replace("negative 20%", "negative 89.9%"))
+    expect run_command("swapped").stdout.contains("CHECK THE ERROR RATES OF: strip\n")
+    expect not run_command("poor").stdout.contains("CHECK")
+  })
+}
+
 test "--brief leaves out the fractions, and nothing else" with scenarios {
   with_model(two_sources, () => {
     (before_fractions, _) = run_command("model").stdout.cut_text("\nEXACT FRACTIONS")

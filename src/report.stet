@@ -36,7 +36,10 @@ pub fn write(model: Model, every_point: [Finding], detail: Detail) -> Report {
     impossibility(model, findings)
   }
 
-  Report { text: summary(model, findings) + body + caution, is_impossible: weighed is none }
+  Report {
+    text: summary(model, findings) + test_warning(model) + body + caution,
+    is_impossible: weighed is none,
+  }
 }
 
 fn summary(model: Model, findings: [Finding]) -> Text {
@@ -47,6 +50,20 @@ fn summary(model: Model, findings: [Finding]) -> Text {
   points = model.points.size.with_noun("point", "points")
   "Looking for {model.allergen}: {sources}, in {combinations} combinations\n"
     + "Swabs: {positives} positive and {negatives} negative, at {findings.size} of {points}\n"
+}
+
+// Such rates are a valid model, but far likelier to be a test's accuracy entered as its error.
+fn test_warning(model: Model) -> Text {
+  var names = List<Text>()
+  for point in model.points {
+    if not point.test.is_better_than_guessing() { names.push_unique(point.test.name) }
+  }
+
+  if names.is_empty() { return "" }
+
+  heading("CHECK THE ERROR RATES OF: {names.join(", ")}") + paragraph(
+    "They add up to 100% or more, so a positive is no sign of the allergen. They should say how often the test is wrong, and not how often it's right."
+  )
 }
 
 fn impossibility(model: Model, findings: [Finding]) -> Text {
