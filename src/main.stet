@@ -2,6 +2,7 @@
 import cli
 import io
 import system
+import ./combination
 import ./entries { Mistake }
 import ./evidence
 import ./model_file
@@ -23,6 +24,9 @@ Options is cli.Cli {
 const exit_impossible: u8 = 1
 const exit_bad_input: u8 = 2
 const exit_output_lost: u8 = 3
+
+// Up to here, a report takes a few seconds.
+const quick_source_count = 16
 
 type Failure { exit_code: u8, message: Text }
 
@@ -48,6 +52,11 @@ fn run(options: Options) -> u8 {
     read_and_parse(file.path(), file.text(), text => swabs.parse(text, model.points))
   } else {
     []
+  }
+
+  if model.sources.size > quick_source_count {
+    combinations = combination.count(model.sources.size).with_commas()
+    io.print_error("swabs: weighing {combinations} combinations; each source doubles the time")
   }
 
   detail = report.Detail { top: options.top, has_fractions: not options.brief }
