@@ -45,6 +45,8 @@ fn Chance.in_lowest_terms(self) -> Chance {
   Chance.of(yes.quotient, whole.quotient) else panic("reducing a fraction keeps its value")
 }
 
+pub spec fn Chance.is_in_doubt(self) -> Bool { @yes.value() > 0 and @no.value() > 0 }
+
 // Returns -1, 0 or 1 as this is less likely than `other`, exactly as likely or likelier.
 pub fn Chance.compare(self, other: Chance) -> Int {
   @yes.mul(other.whole).compare(other.yes.mul(@whole))

@@ -148,3 +148,24 @@ pub proof fn negative_is_evidence(point: Point, cleaner: Combination, dirtier: C
   prove fit(point, one, cleaner) - fit(point, one, dirtier)
     == (clean_ways(point.routes, cleaner) - clean_ways(point.routes, dirtier)) * gap
 }
+
+pub proof fn fallible_results_always_fit(point: Point, tally: Tally, present: Combination) {
+  require point.test.is_fallible()
+
+  claim fit(point, tally, present) > 0
+
+  positive_power(point.test.false_negative.no.value(), tally.positives)
+  positive_power(point.test.false_negative.yes.value(), tally.negatives)
+  positive_power(point.test.false_negative.whole.value(), tally.positives + tally.negatives)
+  positive_power(point.test.false_positive.yes.value(), tally.positives)
+  positive_power(point.test.false_positive.no.value(), tally.negatives)
+  positive_power(point.test.false_positive.whole.value(), tally.positives + tally.negatives)
+  prove fit_if_reached(point.test, tally) > 0
+  prove fit_if_clean(point.test, tally) > 0
+}
+
+proof fn positive_power(base: Int, exponent: Int) {
+  require base > 0, exponent >= 0
+
+  claim power(base, exponent) > 0
+}

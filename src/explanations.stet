@@ -17,6 +17,11 @@ pub data Ranking {
 // Lists the `limit` likeliest of those that are possible. Those that tie stay in numerical order.
 // `found` has to be the odds for the same sources and findings.
 pub fn rank(sources: Sources, findings: [Finding], found: Odds, limit: Int) -> Ranking {
+  claim every listed in result.best {
+    listed.chance.yes.value() == odds.weight_of(sources, findings, listed.present)
+      and listed.chance.whole == found.total
+  }
+
   var best = List<Explanation>(), others = 0, weight_of_others = Nat.zero()
   for present in 0..combination.count(sources.size) {
     weight = odds.weight(sources, findings, present)

@@ -19,6 +19,11 @@ pub fn Test.is_better_than_guessing(self) -> Bool {
   true_negatives.compare(false_negatives) > 0
 }
 
+// Whether the test can give either reading, whether or not its point was reached.
+pub spec fn Test.is_fallible(self) -> Bool {
+  @false_positive.is_in_doubt() and @false_negative.is_in_doubt()
+}
+
 // The chance that a source, if it's present, reaches a point.
 pub data Route { source: SourceIndex, reach: Chance }
 

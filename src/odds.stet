@@ -110,6 +110,8 @@ pub data Odds { total: Nat, of_source: List<Chance> }
 
 // The chance of some combinations, given their weight under the same findings.
 pub fn Odds.share(self, part: Nat) -> Chance {
+  claim result.yes == part and result.whole == @total
+
   Chance.of(part, @total) else panic("a part is within the total")
 }
 
@@ -163,4 +165,60 @@ pub fn weigh(sources: Sources, findings: [Finding]) -> Odds? {
   }
 
   sums.odds()
+}
+
+// However many negatives come in, tests that can be wrong never clear a suspect.
+pub proof fn fallible_tests_rule_out_no_source(
+  sources: Sources,
+  findings: [Finding],
+  suspect: SourceIndex,
+) {
+  require suspect < sources.size
+  require every source in sources { source.prior.is_in_doubt() }
+  require every finding in findings { finding.point.test.is_fallible() }
+
+  claim source_weight(sources, findings, 1 << sources.size, suspect) > 0
+
+  spec alone = 1 << suspect
+  prove includes(alone, suspect) by { cases suspect }
+  prove alone < 1 << sources.size
+  doubtful_priors_allow_anything(sources, sources.size, alone)
+  fallible_findings_allow_anything(findings, alone)
+  prove weight_of(sources, findings, alone) > 0
+  source_weight_covers_each(sources, findings, 1 << sources.size, suspect, alone)
+}
+
+proof fn source_weight_covers_each(
+  sources: Sources,
+  findings: [Finding],
+  count: Combination,
+  source: SourceIndex,
+  present: Combination,
+) {
+  require present < count, includes(present, source)
+
+  claim source_weight(sources, findings, count, source) >= weight_of(sources, findings, present)
+
+  prove source_weight(sources, findings, count - 1, source) >= 0
+
+  if present < count - 1 {
+    source_weight_covers_each(sources, findings, count - 1, source, present)
+  }
+}
+
+proof fn doubtful_priors_allow_anything(sources: Sources, count: Int, present: Combination) {
+  require every source in sources { source.prior.is_in_doubt() }
+
+  claim prior_of(sources, count, present) > 0
+}
+
+proof fn fallible_findings_allow_anything(findings: [Finding], present: Combination) {
+  require every finding in findings { finding.point.test.is_fallible() }
+
+  claim fit_of_all(findings, present) > 0
+
+  if findings.last() is some(last) {
+    evidence.fallible_results_always_fit(last.point, last.tally, present)
+    fallible_findings_allow_anything(findings[..findings.size - 1], present)
+  }
 }

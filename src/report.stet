@@ -27,6 +27,11 @@ pub const caution = """
 // `every_point` has a finding for each of the model's points.
 pub fn write(model: Model, every_point: [Finding], detail: Detail) -> Report {
   claim result.text.ends_with(caution)
+  claim result.is_impossible == every present in 0..(1 << model.sources.size) {
+    odds.weight_of(model.sources, evidence.tested_only(every_point), present) == 0
+  }
+
+  claim if result.is_impossible { analysis never called }
 
   findings = evidence.tested_only(every_point)
   weighed = odds.weigh(model.sources, findings)
