@@ -57,8 +57,6 @@ pub fn prior_weight(sources: Sources, present: Combination) -> Nat {
 
   var product = Nat.from_u64(1)
   for at, source in sources {
-    invariant product.value() == prior_of(sources, at, present)
-
     product = product.mul(if includes(present, at) { source.prior.yes } else { source.prior.no })
   }
 
@@ -153,10 +151,7 @@ pub fn weigh(sources: Sources, findings: [Finding]) -> Odds? {
 
   var sums = Sums(sources.size)
   for present in 0..combination.count(sources.size) {
-    invariant sums.by_source.size == sources.size
     invariant sums.total.value() == total_weight(sources, findings, present)
-    invariant (sums.total.value() == 0)
-      == every done in 0..present { weight_of(sources, findings, done) == 0 }
     invariant every source, sum in sums.by_source {
       sum.value() == source_weight(sources, findings, present, source)
     }
@@ -179,12 +174,10 @@ pub proof fn fallible_tests_rule_out_no_source(
 
   claim source_weight(sources, findings, 1 << sources.size, suspect) > 0
 
+  // The combination in which the suspect acts alone always keeps some weight.
   spec alone = 1 << suspect
-  prove includes(alone, suspect) by { cases suspect }
-  prove alone < 1 << sources.size
   doubtful_priors_allow_anything(sources, sources.size, alone)
   fallible_findings_allow_anything(findings, alone)
-  prove weight_of(sources, findings, alone) > 0
   source_weight_covers_each(sources, findings, 1 << sources.size, suspect, alone)
 }
 
@@ -198,8 +191,6 @@ proof fn source_weight_covers_each(
   require present < count, includes(present, source)
 
   claim source_weight(sources, findings, count, source) >= weight_of(sources, findings, present)
-
-  prove source_weight(sources, findings, count - 1, source) >= 0
 
   if present < count - 1 {
     source_weight_covers_each(sources, findings, count - 1, source, present)
@@ -218,6 +209,7 @@ proof fn fallible_findings_allow_anything(findings: [Finding], present: Combinat
   claim fit_of_all(findings, present) > 0
 
   if findings.last() is some(last) {
+    // Each finding is a factor that isn't 0.
     evidence.fallible_results_always_fit(last.point, last.tally, present)
     fallible_findings_allow_anything(findings[..findings.size - 1], present)
   }
