@@ -50,6 +50,10 @@ fn Draft.add_test(edit self, name: Str, entry: Entry) {
     fail entry.mistake("there's already a test named \"{name}\"")
   }
 
+  if name.contains("#") {
+    fail entry.mistake("a test's name can't contain #, which begins a comment in a point's line")
+  }
+
   (false_positive, false_negative) = split_error_rates(entry.value)
     else fail entry.mistake("expected rates such as \"false positive 2%, false negative 10%\"")
   @tests.push(Test {

@@ -57,6 +57,11 @@ test "a mistyped line is refused" {
   expect refusal("allergen:") == "1: expected the allergen's name"
 }
 
+test "a test's name has no #, or a point that asked for kit #2 would get kit" {
+  expect refusal_of_sixth_line("test kit #2: false positive 0, false negative 0")
+    .starts_with("6: a test's name can't contain #")
+}
+
 test "a model needs an allergen, a point and a source" {
   lines = small_model.lines()
   expect refusal("") == `0: there's no "allergen" line`
