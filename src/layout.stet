@@ -6,8 +6,11 @@ const page_width = 80.0
 
 pub fn heading(title: Str) -> Text { "\n{title}\n" }
 
+// Wraps the text afresh, whatever line breaks it has.
 pub fn paragraph(text: Str) -> Text {
-  indented(wrapping.at_spaces(text, page_width - 2.0, word => F64(word.char_count())).join("\n"))
+  one_line = text.replace("\n", " ")
+  rows = wrapping.at_spaces(one_line, page_width - 2.0, word => F64(word.char_count()))
+  indented(rows.join("\n"))
 }
 
 pub fn columns(rows: [List<Text>], alignments: [Align]) -> Text {

@@ -66,24 +66,27 @@ fn test_warning(model: Model) -> Text {
 
   if names.is_empty() { return "" }
 
-  heading("CHECK THE ERROR RATES OF: {names.join(", ")}") + paragraph(
-    "They add up to 100% or more, so a positive is no sign of the allergen. They should say how often the test is wrong, and not how often it's right."
-  )
+  heading("CHECK THE ERROR RATES OF: {names.join(", ")}") + paragraph("""
+    They add up to 100% or more, so these odds can't count a positive as a sign of the
+    allergen. They should say how often the test is wrong, and not how often it's right.
+    """)
 }
 
 fn impossibility(model: Model, findings: [Finding]) -> Text {
   rows: List<List<Text>> = conflict.narrow(model.sources, findings)
     .map(finding => [finding.point.name, finding.tally.describe()])
   heading("IMPOSSIBLE UNDER THIS MODEL")
-    + paragraph(
-      "No combination of the listed sources could give these results, so nothing is ranked. This much is already impossible:"
-    )
+    + paragraph("""
+      No combination of the listed sources could give these results, so nothing is ranked.
+      This much is already impossible:
+      """)
     + "\n"
     + columns(rows, [])
     + "\n"
-    + paragraph(
-      "Look for a source or a route that isn't listed, a chance of 0% or 100% that's too sure, or a result that was entered wrongly."
-    )
+    + paragraph("""
+      Look for a source or a route that isn't listed, a chance of 0% or 100% that's too sure,
+      or a result that was entered wrongly.
+      """)
 }
 
 fn analysis(model: Model, every_point: [Finding], found: Odds, detail: Detail) -> Text {
@@ -138,9 +141,10 @@ fn explanation_section(model: Model, findings: [Finding], ranking: Ranking) -> T
 fn unlisted_source_warning(findings: [Finding], ranking: Ranking) -> Text {
   is_none_likeliest = ranking.best.first()?.present == some(0)
   if not is_none_likeliest or findings.all(finding => finding.tally.positives == 0) { return "" }
-  "\n" + paragraph(
-    "The first explanation takes every positive for a false alarm. A source that isn't listed could also have caused them, and hasn't been weighed."
-  )
+  "\n" + paragraph("""
+    The first explanation takes every positive for a false alarm. A source that isn't listed
+    could also have caused them, and hasn't been weighed.
+    """)
 }
 
 fn influence_section(model: Model, findings: [Finding], found: Odds, top: RowCount) -> Text {
@@ -158,9 +162,10 @@ fn influence_section(model: Model, findings: [Finding], found: Odds, top: RowCou
   }
 
   heading("RESULTS THAT MOVED THE ODDS MOST")
-    + paragraph(
-      "The source that each point's results move furthest, and how they would move it if they came first, before all other results, or last."
-    )
+    + paragraph("""
+      The source that each point's results move furthest, and how they would move it if they
+      came first, before all other results, or last.
+      """)
     + "\n"
     + columns(rows, [])
 }
@@ -196,9 +201,10 @@ fn next_swab_section(model: Model, every_point: [Finding], found: Odds, top: Row
   heading("NEXT SWAB: {model.points[best.point].name}")
     + columns(outcome_rows, [:left, :right, :left])
     + "\n"
-    + paragraph(
-      "What one more swab is expected to tell about which sources are present. One bit, the most that a swab can give, settles a fifty-fifty question."
-    )
+    + paragraph("""
+      What one more swab is expected to tell about which sources are present. One bit, the
+      most that a swab can give, settles a fifty-fifty question.
+      """)
     + "\n"
     + columns(point_rows, [:right])
 }
