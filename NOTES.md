@@ -19,3 +19,23 @@
 5. The report never tells me that a product is safe.
 6. Results that can't happen under my model are flagged, and nothing is ranked.
 7. A line that I mistyped is refused, and never skipped or guessed at.
+
+## Other rules that a user would notice
+- Names match whatever their case and spacing. They can't have a colon, a point's can't begin with
+  #, and a test's can't contain one. Keywords such as `source` are in lower case.
+- A # begins a comment at the start of a line, or after the colon.
+- A bare number is a chance from 0 to 1, so `1` is 100% and `20` is refused.
+- A model needs at least one point and one source. Nothing in it may be declared twice.
+- A point has one test. Two identical result lines are two swabs.
+- Sources or explanations that tie exactly share a rank. Tied sources and points stay in the model's
+  order, and the first of several equally good swabs is the one recommended.
+- An explanation that's impossible isn't listed or counted.
+- A chance that would round to 0% or 100%, and isn't exactly that, is shown as <0.01% or >99.99%.
+- A point that was already swabbed may be recommended again. A swab worth less than half a billionth
+  of a bit is never recommended, so there may be no recommendation.
+- For impossible results, the report names one set of points whose results can't all be true, and
+  from which no point can be dropped. There may be others.
+- The report warns if a test in use has error rates that add up to 100% or more, and if the
+  likeliest explanation is that no source is present although a swab was positive.
+- More than 16 sources bring a notice on standard error, since the run may be long. More than 62 are
+  refused, since their combinations can't be numbered.
