@@ -39,21 +39,45 @@ fn parse_decimal(text: Str) -> (Nat, Nat)? {
 }
 
 fn Chance.in_lowest_terms(self) -> Chance {
+  claim result.equals(self)
+
   common = @yes.gcd(@whole)
-  yes = @yes.div_rem(common) else panic("a divisor of the whole isn't 0")
-  whole = @whole.div_rem(common) else panic("a divisor of the whole isn't 0")
-  Chance.of(yes.quotient, whole.quotient) else panic("reducing a fraction keeps its value")
+  Chance.of(divide_exactly(@yes, common), divide_exactly(@whole, common))
+    else panic("reducing a fraction keeps its value")
+}
+
+// The library's gcd isn't proved, so this checks that what it returned is a divisor.
+fn divide_exactly(number: Nat, divisor: Nat) -> Nat {
+  claim result.value() * divisor.value() == number.value() and divisor.value() > 0
+
+  division = number.div_rem(divisor) else panic("a divisor of the whole isn't 0")
+  if not division.remainder.is_zero() { panic("a common divisor leaves no remainder") }
+  division.quotient
 }
 
 pub spec fn Chance.is_in_doubt(self) -> Bool { @yes.value() > 0 and @no.value() > 0 }
 
+pub spec fn Chance.equals(self, other: Chance) -> Bool {
+  @yes.value() * other.whole.value() == other.yes.value() * @whole.value()
+}
+
+pub spec fn Chance.exceeds(self, other: Chance) -> Bool {
+  @yes.value() * other.whole.value() > other.yes.value() * @whole.value()
+}
+
 // Returns -1, 0 or 1 as this is less likely than `other`, exactly as likely or likelier.
 pub fn Chance.compare(self, other: Chance) -> Int {
+  claim result == if @exceeds(other) { 1 } else if @equals(other) { 0 } else { -1 }
+
   @yes.mul(other.whole).compare(other.yes.mul(@whole))
 }
 
 // How far apart two chances are.
 pub fn Chance.distance(self, other: Chance) -> Chance {
+  spec ahead = @yes.value() * other.whole.value() - other.yes.value() * @whole.value()
+  claim result.yes.value() == max(ahead, -ahead)
+  claim result.whole.value() == @whole.value() * other.whole.value()
+
   difference = @yes.mul(other.whole).to_integer().sub(other.yes.mul(@whole).to_integer())
   Chance.of(difference.magnitude, @whole.mul(other.whole))
     else panic("two chances are at most 1 apart")
@@ -61,8 +85,13 @@ pub fn Chance.distance(self, other: Chance) -> Chance {
 
 // The exact value in lowest terms, such as 3/8. Certainty is 1/1, and impossibility is 0/1.
 pub fn Chance.fraction(self) -> Text {
+  claim any written: Chance {
+    written.equals(self)
+      and result == decimal(written.yes.value()) + "/" + decimal(written.whole.value())
+  }
+
   reduced = @in_lowest_terms()
-  "{reduced.yes}/{reduced.whole}"
+  "{reduced.yes.decimal()}/{reduced.whole.decimal()}"
 }
 
 // A chance as it's shown. Rounding never makes one look impossible or certain.
@@ -90,7 +119,23 @@ fn Chance.rounded(self) -> Rounded {
   }
 }
 
+// The nearest whole number of hundredths of a percent, with a half going up.
+spec fn Chance.nearest_hundredths(self) -> Int {
+  (20_000 * @yes.value() + @whole.value()) / (2 * @whole.value())
+}
+
 pub fn Chance.percent(self) -> Text {
+  spec nearest = @nearest_hundredths()
+  claim (result == "0%") == (@yes.value() == 0)
+  claim (result == "100%") == (@no.value() == 0)
+  claim if @is_in_doubt() {
+    result == match nearest {
+      0 => "<0.01%".bytes
+      10_000 => ">99.99%".bytes
+      else => decimal(nearest / 100) + "." + zero_padded(nearest % 100, 2) + "%"
+    }
+  }
+
   match @rounded() {
     :impossible => "0%"
     :tiny => "<0.01%"

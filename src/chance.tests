@@ -33,3 +33,40 @@ test "a printed fraction reads back as the same value" (yes: u32, no: u32) {
   again = chance(original.fraction())
   expect again.yes.mul(original.whole) == original.yes.mul(again.whole)
 }
+
+// Euclid's method, since the library's faster one isn't proved.
+fn share_a_factor(one: Nat, other: Nat) -> Bool {
+  var a = one, b = other
+  while a.div_rem(b) is some(division) {
+    a = b
+    b = division.remainder
+  }
+
+  a != Nat.from_u64(1)
+}
+
+test "a printed fraction is in lowest terms, however long" (yes: [u64], no: [u64], factor: [u64]) {
+  common = Nat.from_limbs(factor).add(Nat.from_u64(1))
+  part = Nat.from_limbs(yes).mul(common)
+  original = Chance.of(part, part.add(Nat.from_limbs(no).mul(common))) else return
+  printed = original.fraction()
+  terms = printed.split('/').map(digits => Nat.parse_decimal(digits) else panic("it's a number"))
+  expect not share_a_factor(terms[0], terms[1])
+}
+
+type Millionths = Int where 0 <= it <= 2_000_000
+
+test "every way of writing a chance reads as its value, unless it's above 1" (count: Millionths) {
+  parsed = Chance.parse(
+    each(
+      "{count}/1000000",
+      "{count / 1_000_000}.{(count % 1_000_000).zero_pad(6)}",
+      "{count / 10_000}.{(count % 10_000).zero_pad(4)}%",
+    )
+  )
+  common = count.gcd(1_000_000)
+  expect (parsed is none) == (count > 1_000_000)
+  if parsed is some(found) {
+    expect "{found.yes}/{found.whole}" == "{count / common}/{1_000_000 / common}"
+  }
+}
