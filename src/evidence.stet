@@ -80,6 +80,10 @@ pub fn Finding.new(point: Point, tally: Tally) -> Finding {
 
 // What the finding would be after one more swab.
 pub fn Finding.after(self, reading: Reading) -> Finding {
+  claim result.point == @point
+  claim result.tally.positives == @tally.positives + if reading is :positive { 1 } else { 0 }
+  claim result.tally.negatives == @tally.negatives + if reading is :negative { 1 } else { 0 }
+
   var tally = @tally
   match reading {
     :positive => tally.positives += 1

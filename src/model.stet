@@ -14,6 +14,11 @@ pub data Test { name: Text, false_positive: Chance, false_negative: Chance }
 // Whether a negative is likelier at a clean point than at one that was reached. That's so when the
 // two error rates add up to less than 1.
 pub fn Test.is_better_than_guessing(self) -> Bool {
+  spec wholes = @false_positive.whole.value() * @false_negative.whole.value()
+  spec errors = @false_positive.yes.value() * @false_negative.whole.value()
+    + @false_negative.yes.value() * @false_positive.whole.value()
+  claim result == (errors < wholes)
+
   true_negatives = @false_positive.no.mul(@false_negative.whole)
   false_negatives = @false_negative.yes.mul(@false_positive.whole)
   true_negatives.compare(false_negatives) > 0

@@ -26,6 +26,12 @@ pub fn parse(text: Str, points: [Point]) -> List<Swab> {
 }
 
 pub fn tally(swabs: [Swab], point: Size) -> Tally {
+  claim result.positives == swabs.count_of(Swab { point, reading: :positive })
+  claim result.negatives == swabs.count_of(Swab { point, reading: :negative })
+
+  // No swab is dropped, even if it repeats another.
+  claim result.positives + result.negatives == swabs.count(swab => swab.point == point)
+
   Tally {
     positives: swabs.count(swab => swab.point == point and swab.reading is :positive),
     negatives: swabs.count(swab => swab.point == point and swab.reading is :negative),
