@@ -15,8 +15,9 @@ pub data Ranking {
 }
 
 // Lists the `limit` likeliest of those that are possible. Those that tie stay in numerical order.
-// `found` has to be the odds for the same sources and findings.
 pub fn rank(sources: Sources, findings: [Finding], found: Odds, limit: Int) -> Ranking {
+  proved require found.follows_from(sources, findings)
+
   claim every listed in result.best {
     listed.chance.yes.value() == odds.weight_of(sources, findings, listed.present)
       and listed.chance.whole == found.total

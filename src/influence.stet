@@ -33,8 +33,9 @@ pub fn find_longest(moves: [Move]) -> Int {
 pub data Influence { finding: Int, source: Int, if_first: Move, if_last: Move, furthest: Chance }
 
 // Lists the findings by how far they move a source. Those that tie stay in the model's order.
-// `found` has to be the odds for the same sources and findings.
 pub fn rank(sources: Sources, findings: [Finding], found: Odds) -> List<Influence> {
+  proved require found.follows_from(sources, findings)
+
   var influences = List<Influence>()
   for finding, without in odds_without_each(sources, findings) {
     alone = odds.weigh(sources, findings[finding..finding + 1])

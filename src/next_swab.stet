@@ -32,8 +32,10 @@ fn Trial.chance_of_positive(self, present: Combination) -> F64 {
 }
 
 // Lists the points where a swab would tell something, best first. Those that tie stay in the
-// model's order. `found` has to be the odds for the same sources and findings.
+// model's order.
 pub fn rank(sources: Sources, every_point: [Finding], found: Odds) -> List<Candidate> {
+  proved require found.follows_from(sources, evidence.tested_only(every_point))
+
   findings = evidence.tested_only(every_point)
   trials = every_point.map(finding => Trial(finding))
   var positive = List.filled(trials.size, ExactSum.new())

@@ -106,6 +106,17 @@ pub fn Sums.add(edit self, present: Combination, amount: Nat) {
 // The chance of each source, in the model's order, and the total weight that they're shares of.
 pub data Odds { total: Nat, of_source: List<Chance> }
 
+// Whether these are the odds that Bayes' rule gives for these sources and findings.
+pub spec fn Odds.follows_from(self, sources: Sources, findings: [Finding]) -> Bool {
+  all = 1 << sources.size
+  @total.value() == total_weight(sources, findings, all)
+    and @total.value() > 0
+    and @of_source.size == sources.size
+    and every source, share in @of_source {
+      share.yes.value() == source_weight(sources, findings, all, source) and share.whole == @total
+    }
+}
+
 // The chance of some combinations, given their weight under the same findings.
 pub fn Odds.share(self, part: Nat) -> Chance {
   claim result.yes == part and result.whole == @total
@@ -140,14 +151,7 @@ pub fn Sums.odds(self) -> Odds? {
 pub fn weigh(sources: Sources, findings: [Finding]) -> Odds? {
   spec all = 1 << sources.size
   claim (result is none) == every present in 0..all { weight_of(sources, findings, present) == 0 }
-  claim if result is some(odds) {
-    odds.total.value() == total_weight(sources, findings, all)
-      and odds.of_source.size == sources.size
-      and every source, share in odds.of_source {
-        share.yes.value() == source_weight(sources, findings, all, source)
-          and share.whole == odds.total
-      }
-  }
+  claim if result is some(odds) { odds.follows_from(sources, findings) }
 
   var sums = Sums(sources.size)
   for present in 0..combination.count(sources.size) {

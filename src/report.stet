@@ -90,6 +90,8 @@ fn impossibility(model: Model, findings: [Finding]) -> Text {
 }
 
 fn analysis(model: Model, every_point: [Finding], found: Odds, detail: Detail) -> Text {
+  proved require found.follows_from(model.sources, evidence.tested_only(every_point))
+
   findings = evidence.tested_only(every_point)
   ranking = explanations.rank(model.sources, findings, found, detail.top)
   var text = source_section(model, found) + explanation_section(model, findings, ranking)
@@ -148,6 +150,8 @@ fn unlisted_source_warning(findings: [Finding], ranking: Ranking) -> Text {
 }
 
 fn influence_section(model: Model, findings: [Finding], found: Odds, top: RowCount) -> Text {
+  proved require found.follows_from(model.sources, findings)
+
   var rows: List<List<Text>> = [["Point", "Results", "Source", "If first", "If last"]]
   for one in influence.rank(model.sources, findings, found).first_items(top) {
     finding = findings[one.finding]
@@ -173,6 +177,8 @@ fn influence_section(model: Model, findings: [Finding], found: Odds, top: RowCou
 fn arrow(move: Move) -> Text { "{move.before.percent()} -> {move.after.percent()}" }
 
 fn next_swab_section(model: Model, every_point: [Finding], found: Odds, top: RowCount) -> Text {
+  proved require found.follows_from(model.sources, evidence.tested_only(every_point))
+
   candidates = next_swab.rank(model.sources, every_point, found)
   best = candidates.first() else return heading("NEXT SWAB: no recommendation")
     + paragraph("No swab at a listed point is expected to move the odds measurably.")
