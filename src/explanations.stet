@@ -4,7 +4,7 @@ import ./chance { Chance }
 import ./combination { Combination }
 import ./evidence { Finding }
 import ./model { Sources }
-import ./odds { Odds }
+import ./odds { Odds, weight_of }
 
 pub data Explanation { present: Combination, chance: Chance }
 
@@ -14,21 +14,78 @@ pub data Ranking {
   chance_of_others: Chance,
 }
 
-// Lists the `limit` likeliest of those that are possible. Those that tie stay in numerical order.
+// Those that tie go in numerical order, so nothing comes before itself.
+spec fn Explanation.comes_before(self, weight: Int, present: Int) -> Bool {
+  @chance.yes.value() > weight or (@chance.yes.value() == weight and @present < present)
+}
+
+// How many of the first `count` combinations could give these findings.
+pub spec fn possible_count(sources: Sources, findings: [Finding], count: Combination) -> Int {
+  range_list(0, count).count(present => weight_of(sources, findings, present) > 0)
+}
+
+// Whether these are the `limit` likeliest of the first `count` combinations, in order and with
+// their exact weights.
+pub spec fn are_likeliest(
+  best: [Explanation],
+  sources: Sources,
+  findings: [Finding],
+  count: Combination,
+  limit: Int,
+) -> Bool {
+  best.size == min(limit, possible_count(sources, findings, count))
+    and (every listed in best {
+      listed.present < count
+        and listed.chance.yes.value() == weight_of(sources, findings, listed.present)
+        and listed.chance.yes.value() > 0
+    })
+    and (every later in 0..best.size {
+      every earlier in 0..later {
+        best[earlier].comes_before(best[later].chance.yes.value(), best[later].present)
+      }
+    })
+    and every present in 0..count {
+      weight_of(sources, findings, present) == 0
+        or (any listed in best { listed.present == present })
+        or (best.size == limit and every listed in best {
+          listed.comes_before(weight_of(sources, findings, present), present)
+        })
+    }
+}
+
+// Lists the `limit` likeliest of those that are possible.
 pub fn rank(sources: Sources, findings: [Finding], found: Odds, limit: Int) -> Ranking {
+  proved require limit > 0
   proved require found.follows_from(sources, findings)
 
-  claim every listed in result.best {
-    listed.chance.yes.value() == odds.weight_of(sources, findings, listed.present)
-      and listed.chance.whole == found.total
-  }
+  spec all = 1 << sources.size
+  claim are_likeliest(result.best, sources, findings, all, limit)
+  claim every listed in result.best { listed.chance.whole == found.total }
+  claim not result.best.is_empty()
+
+  // What isn't listed is all accounted for.
+  claim result.best.size + result.others == possible_count(sources, findings, all)
+  claim result.chance_of_others.whole == found.total
+  claim result.best.sum(listed => listed.chance.yes.value()) + result.chance_of_others.yes.value()
+    == found.total.value()
 
   var best = List<Explanation>(), others = 0, weight_of_others = Nat.zero()
   for present in 0..combination.count(sources.size) {
+    invariant are_likeliest(best, sources, findings, present, limit)
+    invariant every listed in best { listed.chance.whole == found.total }
+    invariant best.size + others == possible_count(sources, findings, present)
+    invariant best.sum(listed => listed.chance.yes.value()) + weight_of_others.value()
+      == odds.total_weight(sources, findings, present)
+    invariant not best.is_empty() or weight_of_others.value() == 0
+
     weight = odds.weight(sources, findings, present)
+    prove odds.total_weight(sources, findings, present + 1)
+      == odds.total_weight(sources, findings, present) + weight.value()
     if weight.is_zero() { continue }
     place = best.partition_point(kept => kept.chance.yes.compare(weight) >= 0)
     best.insert(place, Explanation { present, chance: found.share(weight) })
+    prove best.sum(listed => listed.chance.yes.value()) + weight_of_others.value()
+      == odds.total_weight(sources, findings, present) + weight.value()
     if best.size > limit and best.pop() is some(dropped) {
       others += 1
       weight_of_others = weight_of_others.add(dropped.chance.yes)
