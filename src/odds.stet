@@ -2,6 +2,8 @@
 //
 // Combinations are visited one at a time and never stored, so memory doesn't grow with their
 // number.
+part proofs/untested
+
 import big { Nat }
 import ./chance { Chance }
 import ./combination { Combination, SourceCount, SourceIndex, includes }
