@@ -17,8 +17,8 @@ const two_sources = """
     reaches packer: 1
   """
 
-fn fractions(results: Str) -> Text {
-  parsed = model_file.parse(two_sources)
+fn fractions(results: Str, model_text: Str = two_sources) -> Text {
+  parsed = model_file.parse(model_text)
   findings = evidence.gather(parsed.points, swabs.parse(results, parsed.points))
   odds = weigh(parsed.sources, findings) else return "impossible"
   odds.of_source.map(share => share.fraction()).join(" ")
@@ -36,6 +36,19 @@ test "sources can be present together, so their odds may add up to more than 1" 
 // The negative leaves 9/10 of tahini alone, and 2/10 of the others: 27, 2 and 2.
 test "a negative counts against one source, and so for another" {
   expect fractions("mixer: positive\npacker: negative") == "29/31 4/31"
+}
+
+// The gloves' odds of 1 to 3 are multiplied by 2/9 each time.
+test "each repeated negative lowers a lone suspect again, and never to 0" {
+  expect fractions("packer: negative\n".repeat(2)) == "1/2 4/247"
+  expect fractions("packer: negative\n".repeat(3)) == "1/2 8/2195"
+}
+
+// Tahini alone now keeps 83/100 of its 3/8, and the others 20/100 of their 1/8: 249, 20 and 20.
+test "a negative can raise a source that reaches its point, if it counts more against a rival" {
+  leaky = two_sources.replace("source gloves", "  reaches packer: 1/10\nsource gloves")
+  expect fractions("mixer: positive", leaky) == "4/5 2/5"
+  expect fractions("mixer: positive\npacker: negative", leaky) == "269/289 40/289"
 }
 
 test "results that can't happen have no odds" {

@@ -53,7 +53,7 @@ spec fn untested_ways(findings: [Finding]) -> Int {
   last = findings.last() else return 1
   is_swabbed = last.tally.positives + last.tally.negatives > 0
   untested_ways(findings[..findings.size - 1])
-    * if is_swabbed { 1 } else { evidence.all_ways(last.point.routes) }
+    * if is_swabbed { 1 } else { all_ways(last.point.routes) }
 }
 
 proof fn untested_scales_fit(findings: [Finding], present: Combination) {
@@ -69,7 +69,7 @@ proof fn untested_scales_fit(findings: [Finding], present: Combination) {
         == fit_of_all(swabbed(before), present) * fit(last.point, last.tally, present)
     } else {
       prove swabbed(findings) == swabbed(before)
-      prove fit(last.point, last.tally, present) == evidence.all_ways(last.point.routes)
+      prove fit(last.point, last.tally, present) == all_ways(last.point.routes)
     }
   }
 }

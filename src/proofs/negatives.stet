@@ -1,0 +1,201 @@
+// What one more negative swab does to a source's odds, whatever the other results are.
+//
+// It needn't lower every source that reaches its point. If just one of two suspects is needed to
+// explain a positive elsewhere, a negative that counts more against one counts for the other.
+part of odds
+
+// A negative lowers exactly the sources that would be likelier if its point was reached than if it
+// was clean, and raises those that would be less likely.
+pub proof fn negative_moves_sources_toward_clean(
+  sources: Sources,
+  findings: [Finding],
+  at: Size,
+  later: Finding,
+  before: Odds,
+  after: Odds,
+  source: SourceIndex,
+) {
+  require at < findings.size, source < sources.size
+  require later.adds_negative_to(findings[at])
+  require later.point.test.is_better_than_guessing(), findings[at].is_open()
+  require before.follows_from(sources, findings)
+  require after.follows_from(sources, findings.with_item_at(at, later))
+
+  spec others = findings.without(at)
+  spec routes = later.point.routes
+  spec all = split(sources, others, routes, 1 << sources.size, none)
+  spec own = split(sources, others, routes, 1 << sources.size, some(source))
+  claim before.of_source[source].exceeds(after.of_source[source])
+    == (own.reached * all.clean > own.clean * all.reached)
+  claim after.of_source[source].exceeds(before.of_source[source])
+    == (own.reached * all.clean < own.clean * all.reached)
+
+  spec method = later.point.test
+  spec earlier = findings[at]
+  prove findings.with_item_at(at, later).without(at) == others
+  evidence.negative_points_to_clean(earlier, later)
+  sums_split(sources, findings, at, 1 << sources.size, source)
+  sums_split(sources, findings.with_item_at(at, later), at, 1 << sources.size, source)
+  mixes_compare(
+    own,
+    all,
+    Split {
+      reached: fit_if_reached(method, earlier.tally),
+      clean: fit_if_clean(method, earlier.tally),
+    },
+    Split {
+      reached: fit_if_reached(method, later.tally),
+      clean: fit_if_clean(method, later.tally),
+    },
+  )
+}
+
+// In particular, a negative where only one source can reach always lowers that source, unless it
+// was already certain or ruled out.
+pub proof fn negative_lowers_a_lone_suspect(
+  sources: Sources,
+  findings: [Finding],
+  at: Size,
+  later: Finding,
+  before: Odds,
+  after: Odds,
+  suspect: SourceIndex,
+) {
+  require at < findings.size, suspect < sources.size
+  require later.adds_negative_to(findings[at])
+  require later.point.test.is_better_than_guessing(), findings[at].is_open()
+  require before.follows_from(sources, findings)
+  require after.follows_from(sources, findings.with_item_at(at, later))
+  require is_only_route(later.point.routes, suspect), before.of_source[suspect].is_in_doubt()
+
+  claim before.of_source[suspect].exceeds(after.of_source[suspect])
+
+  spec others = findings.without(at)
+  spec routes = later.point.routes
+  spec all = split(sources, others, routes, 1 << sources.size, none)
+  spec own = split(sources, others, routes, 1 << sources.size, some(suspect))
+  negative_moves_sources_toward_clean(sources, findings, at, later, before, after, suspect)
+  sums_split(sources, findings, at, 1 << sources.size, suspect)
+  lone_suspect_splits(sources, others, routes, 1 << sources.size, suspect)
+  prove own.reached > 0
+  prove all.clean > own.clean
+}
+
+spec fn is_only_route(routes: [Route], suspect: SourceIndex) -> Bool {
+  routes.size == 1 and routes[0].source == suspect and routes[0].reach.yes.value() > 0
+}
+
+// A weight, for a point that was reached and for one that's clean.
+spec data Split { reached: Int, clean: Int }
+
+spec fn Split.mix(self, fits: Split) -> Int { @reached * fits.reached + @clean * fits.clean }
+
+// The weight of the first `count` combinations under the other points' findings, split by whether
+// they reach the point that has these routes. With a `source`, only those that include it count.
+spec fn split(
+  sources: Sources,
+  others: [Finding],
+  routes: [Route],
+  count: Combination,
+  source: SourceIndex?,
+) -> Split {
+  claim result.reached >= 0 and result.clean >= 0
+
+  if count == 0 { return Split { reached: 0, clean: 0 } }
+  present = count - 1
+  so_far = split(sources, others, routes, present, source)
+  if source is some(needed) and not includes(present, needed) { return so_far }
+  share = weight_of(sources, others, present)
+  clean = clean_ways(routes, present)
+  Split {
+    reached: so_far.reached + share * (all_ways(routes) - clean),
+    clean: so_far.clean + share * clean,
+  }
+}
+
+proof fn one_fit_factors_out(findings: [Finding], at: Size, present: Combination) {
+  require at < findings.size
+
+  claim fit_of_all(findings, present)
+    == fit_of_all(findings.without(at), present)
+      * fit(findings[at].point, findings[at].tally, present)
+
+  spec before = findings[..findings.size - 1]
+  if at < findings.size - 1 {
+    one_fit_factors_out(before, at, present)
+    prove findings.without(at)[..findings.size - 2] == before.without(at)
+  } else {
+    prove findings.without(at) == before
+  }
+}
+
+proof fn sums_split(
+  sources: Sources,
+  findings: [Finding],
+  at: Size,
+  count: Combination,
+  source: SourceIndex,
+) {
+  require at < findings.size
+
+  spec point = findings[at].point
+  spec tally = findings[at].tally
+  spec fits = Split {
+    reached: fit_if_reached(point.test, tally),
+    clean: fit_if_clean(point.test, tally),
+  }
+
+  claim total_weight(sources, findings, count)
+    == split(sources, findings.without(at), point.routes, count, none).mix(fits)
+  claim source_weight(sources, findings, count, source)
+    == split(sources, findings.without(at), point.routes, count, some(source)).mix(fits)
+
+  if count > 0 {
+    sums_split(sources, findings, at, count - 1, source)
+    one_fit_factors_out(findings, at, count - 1)
+    spec added = weight_of(sources, findings, count - 1)
+    prove added
+      == weight_of(sources, findings.without(at), count - 1) * fit(point, tally, count - 1)
+    prove total_weight(sources, findings, count)
+      == total_weight(sources, findings, count - 1) + added
+    prove source_weight(sources, findings, count, source)
+      == source_weight(sources, findings, count - 1, source)
+        + if includes(count - 1, source) { added } else { 0 }
+  }
+}
+
+proof fn mixes_compare(own: Split, all: Split, earlier: Split, later: Split) {
+  require later.clean * earlier.reached > later.reached * earlier.clean
+
+  spec fall = own.mix(earlier) * all.mix(later) - own.mix(later) * all.mix(earlier)
+  spec lean = own.reached * all.clean - own.clean * all.reached
+  claim (fall > 0) == (lean > 0) and (fall < 0) == (lean < 0)
+
+  prove fall == lean * (later.clean * earlier.reached - later.reached * earlier.clean)
+}
+
+proof fn lone_suspect_splits(
+  sources: Sources,
+  others: [Finding],
+  routes: [Route],
+  count: Combination,
+  suspect: SourceIndex,
+) {
+  require is_only_route(routes, suspect)
+
+  spec all = split(sources, others, routes, count, none)
+  spec own = split(sources, others, routes, count, some(suspect))
+  claim own.reached == all.reached and own.clean <= all.clean
+  claim if own.clean > 0 { own.reached > 0 }
+
+  if count > 0 {
+    lone_suspect_splits(sources, others, routes, count - 1, suspect)
+    prove all_ways(routes) == routes[0].reach.whole.value()
+    prove clean_ways(routes, count - 1)
+      == if includes(count - 1, suspect) {
+        routes[0].reach.no.value()
+      } else {
+        routes[0].reach.whole.value()
+      }
+  }
+}
