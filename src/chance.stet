@@ -72,6 +72,11 @@ pub fn Chance.compare(self, other: Chance) -> Int {
   @yes.mul(other.whole).compare(other.yes.mul(@whole))
 }
 
+// Chances fall on one line, whatever their wholes are, so `compare` can sort them.
+pub proof fn chances_are_ordered(high: Chance, other: Chance, low: Chance) {
+  claim if high.exceeds(low) { high.exceeds(other) or other.exceeds(low) }
+}
+
 // How far apart two chances are.
 pub fn Chance.distance(self, other: Chance) -> Chance {
   spec ahead = @yes.value() * other.whole.value() - other.yes.value() * @whole.value()

@@ -106,7 +106,8 @@ pub fn Sums.add(edit self, present: Combination, amount: Nat) {
 }
 
 // The chance of each source, in the model's order, and the total weight that they're shares of.
-pub data Odds { total: Nat, of_source: List<Chance> }
+pub type Odds { pub readonly total: Nat, pub readonly of_source: List<Chance> }
+  claim every share in @of_source { share.whole == @total }
 
 // Whether these are the odds that Bayes' rule gives for these sources and findings.
 pub spec fn Odds.follows_from(self, sources: Sources, findings: [Finding]) -> Bool {
@@ -128,8 +129,26 @@ pub fn Odds.share(self, part: Nat) -> Chance {
 
 // The positions of the sources. Those that tie stay in the model's order.
 pub fn Odds.likeliest_first(self) -> List<Int> {
+  claim is_permutation(result, range_list(0, @of_source.size))
+  claim result.size == @of_source.size and every source in result { 0 <= source < @of_source.size }
+  claim every later in 0..result.size {
+    every earlier in 0..later {
+      @of_source[result[earlier]].exceeds(@of_source[result[later]])
+        or (@of_source[result[earlier]].equals(@of_source[result[later]])
+          and result[earlier] < result[later])
+    }
+  }
+
   var order = List.filled_by(@of_source.size, source => source)
-  order.sort_with((a, b) => @of_source[a].compare(@of_source[b]) > 0)
+  order.sort_with((a, b) => @of_source[a].yes.compare(@of_source[b].yes) > 0)
+  prove every later in 0..order.size {
+    every earlier in 0..later {
+      @of_source[order[earlier]].yes.value() > @of_source[order[later]].yes.value()
+        or (@of_source[order[earlier]].yes.value() == @of_source[order[later]].yes.value()
+          and order[earlier] < order[later])
+    }
+  }
+
   order
 }
 

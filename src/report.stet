@@ -1,4 +1,6 @@
 // Puts the odds into words.
+part proofs/ranks
+
 import ./chance { Chance }
 import ./combination
 import ./conflict
@@ -6,7 +8,7 @@ import ./evidence { Finding }
 import ./explanations { Ranking }
 import ./influence { Move }
 import ./layout { columns, heading, paragraph }
-import ./model { Model }
+import ./model { Model, Sources }
 import ./next_swab { Outcome, nanobits_per_bit }
 import ./odds { Odds }
 
@@ -105,21 +107,39 @@ fn analysis(model: Model, every_point: [Finding], found: Odds, detail: Detail) -
 }
 
 fn source_section(model: Model, found: Odds) -> Text {
-  order = found.likeliest_first()
-  ranks = rank_labels(order.map(source => found.of_source[source]))
   var rows: List<List<Text>> = [["Rank", "Source", "Before", "Now"]]
-  for at, index in order {
-    source = model.sources[index]
-    rows.push([ranks[at], source.name, source.prior.percent(), found.of_source[index].percent()])
-  }
-
+  rows.append(source_rows(model.sources, found))
   heading("SOURCES")
     + paragraph("The chance that each is present. Several can be, so these needn't add to 100%.")
     + "\n"
     + columns(rows, [:right, :left, :right, :right])
 }
 
+fn source_rows(sources: Sources, found: Odds) -> List<List<Text>> {
+  claim result.size == found.of_source.size
+  claim if found.likeliest_first() returns listed {
+    every at, index in listed {
+      result[at].size == 4
+        and result[at][0] == decimal(rank_among(found.of_source, found.of_source[index]))
+        and result[at][1] == sources[index].name
+        and result[at][2] == sources[index].prior.percent()
+        and result[at][3] == found.of_source[index].percent()
+    }
+  }
+
+  order = found.likeliest_first()
+  chances = order.map(index => found.of_source[index])
+  ranks = rank_labels(chances)
+  proof order_keeps_ranks(found.of_source, order, chances)
+  List.filled_by(order.size, at => {
+    source = sources[order[at]]
+    [ranks[at], source.name, source.prior.percent(), chances[at].percent()]
+  })
+}
+
 fn explanation_section(model: Model, findings: [Finding], ranking: Ranking) -> Text {
+  proved require is_descending(ranking.best.map(explanation => explanation.chance))
+
   ranks = rank_labels(ranking.best.map(explanation => explanation.chance))
   var rows: List<List<Text>> = [["Rank", "Chance", "Sources present"]]
   for at, explanation in ranking.best {
@@ -232,22 +252,42 @@ fn bits(nanobits: Int) -> Text {
 
 // Fractions can run to hundreds of digits, so they're kept out of the other tables.
 fn fraction_section(model: Model, found: Odds, ranking: Ranking) -> Text {
-  source_rows: List<List<Text>> = found.likeliest_first()
+  by_source: List<List<Text>> = found.likeliest_first()
     .map(index => [model.sources[index].name, found.of_source[index].fraction()])
-  explanation_rows: List<List<Text>> = ranking.best.map(explanation => [
+  by_explanation: List<List<Text>> = ranking.best.map(explanation => [
     explanation.describe(model.sources),
     explanation.chance.fraction(),
   ])
   heading("EXACT FRACTIONS: SOURCES")
-    + columns(source_rows, [])
+    + columns(by_source, [])
     + heading("EXACT FRACTIONS: WHOLE EXPLANATIONS")
-    + columns(explanation_rows, [])
+    + columns(by_explanation, [])
+}
+
+spec fn is_descending(chances: [Chance]) -> Bool {
+  every later in 0..chances.size {
+    every earlier in 0..later { not chances[later].exceeds(chances[earlier]) }
+  }
+}
+
+spec fn rank_among(chances: [Chance], one: Chance) -> Int {
+  1 + chances.count(other => other.exceeds(one))
 }
 
 // Numbers chances that are sorted. Those that are exactly equal share a rank, as in 1, 2, 2, 4.
 fn rank_labels(chances: [Chance]) -> List<Text> {
+  proved require is_descending(chances)
+
+  claim result.size == chances.size
+  claim every at, label in result { label == decimal(rank_among(chances, chances[at])) }
+
   var labels = List<Text>(), rank = 1
   for at, current in chances {
+    invariant labels.size == at
+    invariant every done, label in labels { label == decimal(rank_among(chances, chances[done])) }
+    invariant rank == if at == 0 { 1 } else { rank_among(chances, chances[at - 1]) }
+
+    proof rank_follows_the_last(chances, at)
     if at > 0 and current.compare(chances[at - 1]) != 0 { rank = at + 1 }
     labels.push("{rank}")
   }
