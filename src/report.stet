@@ -75,6 +75,8 @@ fn test_warning(model: Model) -> Text {
 }
 
 fn impossibility(model: Model, findings: [Finding]) -> Text {
+  proved require not conflict.can_happen(model.sources, findings)
+
   rows: List<List<Text>> = conflict.narrow(model.sources, findings)
     .map(finding => [finding.point.name, finding.tally.describe()])
   heading("IMPOSSIBLE UNDER THIS MODEL")
