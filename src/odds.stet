@@ -105,6 +105,34 @@ pub fn Sums.add(edit self, present: Combination, amount: Nat) {
   }
 }
 
+// Whether these are the sums over the first `count` combinations.
+pub spec fn Sums.covers(self, sources: Sources, findings: [Finding], count: Combination) -> Bool {
+  @total.value() == total_weight(sources, findings, count)
+    and @by_source.size == sources.size
+    and every source, sum in @by_source {
+      sum.value() == source_weight(sources, findings, count, source)
+    }
+}
+
+pub proof fn adding_covers_one_more(
+  before: Sums,
+  after: Sums,
+  sources: Sources,
+  findings: [Finding],
+  present: Combination,
+) {
+  require present < 1 << sources.size, before.covers(sources, findings, present)
+  require after.total.value() == before.total.value() + weight_of(sources, findings, present)
+  require after.by_source.size == before.by_source.size
+  require every source, sum in after.by_source {
+    sum.value()
+      == before.by_source[source].value()
+        + if includes(present, source) { weight_of(sources, findings, present) } else { 0 }
+  }
+
+  claim after.covers(sources, findings, present + 1)
+}
+
 // The chance of each source, in the model's order, and the total weight that they're shares of.
 pub type Odds { pub readonly total: Nat, pub readonly of_source: List<Chance> }
   claim every share in @of_source { share.whole == @total }
