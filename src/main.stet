@@ -47,6 +47,13 @@ fn read_and_parse<T: Owned>(path: Path?, name: Str, parse: fn(Str) -> T fails Mi
 }
 
 fn run(options: Options) -> u8 {
+  // The report is printed whole, with its caution, and nothing else is.
+  claim if succeeds {
+    any report.write returned made {
+      io.printed() == made.text.bytes and result == if made.is_impossible { 1 } else { 0 }
+    }
+  }
+
   model = read_and_parse(options.model.path(), options.model.text(), model_file.parse)
   results = if options.results is some(file) {
     read_and_parse(file.path(), file.text(), text => swabs.parse(text, model.points))

@@ -11,6 +11,7 @@ import ./layout { columns, heading, paragraph }
 import ./model { Model, Sources }
 import ./next_swab { Outcome, nanobits_per_bit }
 import ./odds { Odds }
+import ./swabs { Swab }
 
 pub type RowCount = Int where it >= 1, "has to be 1 or more"
 
@@ -47,6 +48,23 @@ pub fn write(model: Model, every_point: [Finding], detail: Detail) -> Report {
     text: summary(model, findings) + test_warning(model) + body + caution,
     is_impossible: weighed is none,
   }
+}
+
+pub proof fn report_ignores_order(
+  model: Model,
+  results: [Swab],
+  reordered: [Swab],
+  detail: Detail,
+) {
+  require is_permutation(results, reordered)
+
+  claim if evidence.gather(model.points, results) returns findings {
+    if evidence.gather(model.points, reordered) returns same {
+      if write(model, findings, detail) returns written { write(model, same, detail) == written }
+    }
+  }
+
+  evidence.findings_ignore_order(model.points, results, reordered)
 }
 
 fn summary(model: Model, findings: [Finding]) -> Text {
