@@ -50,7 +50,8 @@ test "a printed fraction is in lowest terms, however long" (yes: [u64], no: [u64
   part = Nat.from_limbs(yes).mul(common)
   original = Chance.of(part, part.add(Nat.from_limbs(no).mul(common))) else return
   printed = original.fraction()
-  terms = printed.split('/').map(digits => Nat.parse_decimal(digits) else panic("it's a number"))
+  terms = printed.split('/')
+    .map(digits => Nat.parse_decimal(digits, digits.size) else panic("it's a number"))
   expect not share_a_factor(terms[0], terms[1])
 }
 
