@@ -14,9 +14,11 @@ pub fn Entry.mistake(self, message: Str) -> Mistake {
 // colon, so a name such as "mixer #2" is kept whole.
 pub fn parse(text: Str) -> List<Entry> {
   var entries = List<Entry>()
-  for index, raw_line in text.trim_prefix("\u{feff}").lines() {
+  for index, raw_line in text.lines() {
     line_number = index + 1
-    line = unicode.trim(raw_line).replace("\t", " ")
+
+    // A byte-order mark can't be seen, so it mustn't be part of a name, even in mid-file.
+    line = unicode.trim(raw_line.replace("\u{feff}", " ")).replace("\t", " ")
 
     // This comes before comments are dropped, since a lone CR could hide a line inside one.
     if line.chars.any(c => c.is_unsafe_to_print()) {
@@ -38,7 +40,7 @@ pub fn parse(text: Str) -> List<Entry> {
   entries
 }
 
-fn single_spaced(text: Str) -> Text { unicode.trim(text).words().list().join(" ") }
+fn single_spaced(text: Str) -> Text { unicode.words(text).join(" ") }
 
 test "comments, blank lines, extra spaces, CR LF and a byte-order mark are ignored" {
   expect parse("\u{feff}# Tuesday\r\n\r\n  mixer \t #2 :  positive # at 6:00\r\n")

@@ -62,6 +62,19 @@ test "a test's name has no #, or a point that asked for kit #2 would get kit" {
     .starts_with("6: a test's name can't contain #")
 }
 
+// Text that's pasted from a spreadsheet or a web page often has no-break spaces.
+test "any kind of space in a name is a space" {
+  space = each("\u{a0}", "\u{2009}", "\u{3000}", " \u{a0}")
+  expect refusal_of_sixth_line("source tahini{space}tote: 1%")
+    == `6: there's already a source named "tahini tote"`
+  expect refusal_of_sixth_line("reaches mixer{space}#2: 1%")
+    == `6: this source already reaches "mixer #2"`
+}
+
+test "a space can't hide the # that would turn a point's results into comments" {
+  expect refusal_of_sixth_line("point \u{a0}#3: rapid strip").starts_with("6: a point's name can't")
+}
+
 test "a model needs an allergen, a point and a source" {
   lines = small_model.lines()
   expect refusal("") == `0: there's no "allergen" line`

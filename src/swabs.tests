@@ -36,3 +36,32 @@ test "a tally is described by its counts" {
   expect Tally { negatives: 1 }.describe() == "1 negative"
   expect Tally { positives: 1, negatives: 3 }.describe() == "1 positive, 3 negative"
 }
+
+table Piece       | text: Str {
+  letter          | "a"
+  capital         | "A"
+  hash            | "#"
+  space           | " "
+  tab             | "\t"
+  no_break_space  | "\u{a0}"
+  byte_order_mark | "\u{feff}"
+}
+
+type Name = List<Piece> where it.size <= 4
+
+fn spelled(name: [Piece]) -> Text { name.map(piece => piece.text).join("") }
+
+test "whatever a point is called, a result for it is counted there" (name: Name, other: Name) {
+  parsed = model_file.parse("""
+    allergen: sesame
+    test strip: false positive 2%, false negative 10%
+    point {spelled(other)}: strip
+    point {spelled(name)}: strip
+    source tahini: 20%
+    """) catch _ {
+    return
+  }
+
+  expect parse("{spelled(name)}: positive", parsed.points)
+    == [Swab { point: 1, reading: :positive }]
+}
