@@ -1,3 +1,5 @@
+import ./typos
+
 const small_model = """
   allergen: sesame
   test rapid strip: false positive 2%, false negative 1/10
@@ -87,6 +89,17 @@ test "there can't be more sources than combinations can number" {
   expect refusal("{small_model}\n{more[..61].join("\n")}") == "accepted"
   expect refusal("{small_model}\n{more.join("\n")}")
     == "67: more than 62 sources have too many combinations to count"
+}
+
+test "a model's line with one wrong key is refused or read, and never skipped" {
+  lines = "{small_model}\npoint oven: rapid strip\nsource gloves: 5%\nreaches oven: 1/3".lines()
+  at = each(0..lines.size)
+  for typo in typos.of(lines[at]) {
+    text = "{lines[..at].join("\n")}\n{typo}\n{lines[at + 1..].join("\n")}"
+    parsed = parse(text) catch _ { continue }
+    expect parsed.sources.size == 2
+    expect parsed.points.map(point => point.routes.map(route => Int(route.source))) == [[0], [1]]
+  }
 }
 
 test "a damaged model is read or refused, and never crashes" (position: u16, new_byte: u8?) {

@@ -11,6 +11,15 @@ pub data Tally { positives: Size = 0, negatives: Size = 0 }
 
 // Reads a results file, which has a line such as "mixer: positive" for each swab.
 pub fn parse(text: Str, points: [Point]) -> List<Swab> {
+  // No entry is skipped unless it says "untested", and each swab is at a point that gets tallied.
+  claim if succeeds {
+    result.size == entries.parse(text).count(entry => entry.value.lower_ascii() != "untested")
+  }
+
+  claim if succeeds {
+    every swab in result { swab.point < points.size }
+  }
+
   var swabs = List<Swab>()
   for entry in entries.parse(text) {
     point = find_point(points, entry.subject)

@@ -1,5 +1,6 @@
 import ./entries { Mistake }
 import ./model_file
+import ./typos
 
 fn two_points() -> List<Point> {
   model_file.parse("""
@@ -28,6 +29,20 @@ test "a mistyped result is refused" {
     each("oven:", "oven: negtive", "oven: positive, negative"),
     two_points(),
   ) fails Mistake { line_number: some(1), .. }
+}
+
+test "a result with one wrong key is refused, unless it still says the same" {
+  line = each("mixer: positive", "oven: negative", "oven: untested")
+  points = two_points()
+  for typo in typos.of(line) {
+    swabs = parse("mixer: negative\n{typo}", points) catch mistake {
+      expect mistake.line_number == some(2)
+      continue
+    }
+
+    expect typo.lower_ascii().replace(" ", "").trim_suffix("#") == line.replace(" ", "")
+    expect swabs == parse("mixer: negative\n{line}", points)
+  }
 }
 
 test "a tally is described by its counts" {
