@@ -1,0 +1,140 @@
+// Random plants of any size and with any chances, and a slow model to check their reports against.
+//
+// The model calls none of the program. It works in real probabilities, swab by swab, where the
+// program has weights and tallies. Unlike small_world's, it doesn't list each route's two cases,
+// which is what lets it reach a dozen sources.
+import random { Rng }
+import ./ratio { Ratio, total }
+
+// `reach` has a chance for each point.
+pub data Suspect { prior: Ratio, reach: List<Ratio> }
+pub data Spot { false_positive: Ratio, false_negative: Ratio }
+pub data Taken { point: Int, is_positive: Bool }
+pub data Plant { sources: List<Suspect>, points: List<Spot>, taken: List<Taken> }
+
+// The ends of the range, and chances that round to them, are far commoner here than in real models.
+fn any_chance(edit rng: Rng) -> Ratio {
+  whole = 2 + rng.below(999)
+  match rng.below(16) {
+    0 => Ratio(0, 1)
+    1 => Ratio(1, 1)
+    2 => Ratio(1, 2)
+    3 => Ratio(1, 1_000_003)
+    4 => Ratio(1_000_002, 1_000_003)
+    else => Ratio(1 + rng.below(whole - 1), whole)
+  }
+}
+
+// A test that's never wrong can make results impossible.
+fn any_error_rate(edit rng: Rng) -> Ratio {
+  if rng.below(4) == 0 { Ratio(0, 1) } else { any_chance(edit rng) }
+}
+
+pub fn Plant.random(seed: u64, source_count: Int, point_count: Int) -> Plant {
+  var rng = random.new(seed), plant = Plant { sources: [], points: [], taken: [] }
+  for _ in 0..point_count {
+    false_positive = any_error_rate(edit rng)
+    plant.points.push(Spot { false_positive, false_negative: any_error_rate(edit rng) })
+  }
+
+  for at in 0..source_count {
+    var source = Suspect { prior: any_chance(edit rng), reach: [] }
+    for _ in 0..point_count {
+      source.reach.push(if rng.below(3) == 0 { Ratio(0, 1) } else { any_chance(edit rng) })
+    }
+
+    // A twin makes exact ties.
+    if at > 0 and rng.below(5) == 0 { source = plant.sources[rng.below(at)] }
+    plant.sources.push(source)
+  }
+
+  for _ in 0..rng.below(2 * point_count + 2) {
+    plant.taken.push(Taken { point: rng.below(point_count), is_positive: rng.below(2) == 0 })
+  }
+
+  plant
+}
+
+pub fn Plant.model_text(self) -> Text {
+  var text = "allergen: sesame\n"
+  for at, point in @points {
+    text.add("test t{at}: false positive {point.false_positive.fraction()}, ")
+    text.add("false negative {point.false_negative.fraction()}\npoint p{at}: t{at}\n")
+  }
+
+  for at, source in @sources {
+    text.add("source s{at}: {source.prior.fraction()}\n")
+    for point, reach in source.reach {
+      if not reach.is_zero() { text.add("reaches p{point}: {reach.fraction()}\n") }
+    }
+  }
+
+  text
+}
+
+pub fn Taken.reading(self) -> Text {
+  if @is_positive { "positive" } else { "negative" }
+}
+
+pub fn Plant.results_text(self) -> Text {
+  @taken.map(swab => "p{swab.point}: {swab.reading()}\n").join("")
+}
+
+// A set of sources, with its chance, and the chance that it leaves each point clean.
+pub data Case { present: List<Int>, chance: Ratio, clean: List<Ratio> }
+
+// Every set of sources before any swab, in the order in which the report lists those that tie.
+pub fn Plant.cases(self) -> List<Case> {
+  nothing = Case { present: [], chance: Ratio(1, 1), clean: List.filled(@points.size, Ratio(1, 1)) }
+  var cases: List<Case> = [nothing]
+  for at, source in @sources {
+    absent =
+      cases.map(case => Case { ..case, chance: case.chance.times(source.prior.complement()) })
+    present = cases.map(case => Case {
+      present: case.present + [at],
+      chance: case.chance.times(source.prior),
+      clean: List.filled_by(
+        @points.size,
+        point => case.clean[point].times(source.reach[point].complement()),
+      ),
+    })
+
+    cases = absent + present
+  }
+
+  cases
+}
+
+// Each case's chance becomes that of its being so and giving these swabs.
+pub fn Plant.joint(self, cases: [Case], taken: [Taken]) -> List<Case> {
+  var joint = copy cases
+  for at, point in @points {
+    var if_reached = Ratio(1, 1), if_clean = Ratio(1, 1)
+    for swab in taken.filter(each_one => each_one.point == at) {
+      if_reached = if_reached.times(chance_that(not swab.is_positive, point.false_negative))
+      if_clean = if_clean.times(chance_that(swab.is_positive, point.false_positive))
+    }
+
+    for edit case in joint {
+      clean = case.clean[at]
+      case.chance =
+        case.chance.times(clean.times(if_clean).plus(clean.complement().times(if_reached)))
+    }
+  }
+
+  joint
+}
+
+fn chance_that(is_wrong: Bool, error_rate: Ratio) -> Ratio {
+  if is_wrong { error_rate } else { error_rate.complement() }
+}
+
+pub fn chance_of(cases: [Case]) -> Ratio { total(cases.map(case => case.chance)) }
+
+pub fn Plant.source_odds(self, joint: [Case]) -> List<Ratio> {
+  all = chance_of(joint)
+  List.filled_by(
+    @sources.size,
+    at => chance_of(joint.filter(case => case.present.has(at))).over(all),
+  )
+}
