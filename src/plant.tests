@@ -138,3 +138,15 @@ pub fn Plant.source_odds(self, joint: [Case]) -> List<Ratio> {
     at => chance_of(joint.filter(case => case.present.has(at))).over(all),
   )
 }
+
+// The bits of doubt about which case is so.
+pub fn doubt(joint: [Case]) -> F64 {
+  all = chance_of(joint)
+  var bits = 0.0
+  for case in joint {
+    share = if case.chance.is_zero() { 0.0 } else { case.chance.over(all).to_float() }
+    if share > 0.0 { bits -= share * share.log2() }
+  }
+
+  bits
+}

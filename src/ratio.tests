@@ -48,6 +48,10 @@ pub fn total(parts: [Ratio]) -> Ratio {
   sum
 }
 
+pub fn Ratio.to_float(self) -> F64 {
+  @above.to_integer().divide_to_float(@below.to_integer()) else panic("it's at most 1")
+}
+
 pub fn Ratio.fraction(self) -> Text { "{@above}/{@below}" }
 
 pub fn Ratio.percent(self) -> Text {

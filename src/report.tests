@@ -1,7 +1,7 @@
 // These tests read the tables back from the report's text, and compare them with the slow model's.
 import random
 import ./model_file
-import ./plant { Case, Plant, chance_of }
+import ./plant { Case, Plant, Taken, chance_of, doubt }
 import ./ratio { Ratio }
 
 fn report_on(plant: Plant, top: RowCount) -> Report {
@@ -70,17 +70,160 @@ fn check_explanations(text: Str, plant: Plant, joint: [Case], top: Int) {
     == (possible[order[0]].present.is_empty() and plant.taken.any(swab => swab.is_positive))
 }
 
+fn results_at(plant: Plant, point: Int) -> Text {
+  var counts = List<Text>()
+  for reading in ["positive", "negative"] {
+    count = plant.taken.count(swab => swab.point == point and swab.reading() == reading)
+    if count > 0 { counts.push("{count} {reading}") }
+  }
+
+  if counts.is_empty() { "untested" } else { counts.join(", ") }
+}
+
+fn swabbed_points(plant: Plant) -> List<Int> {
+  Set.of(plant.taken.map(swab => swab.point)).keys().sorted()
+}
+
+fn shift(before: Ratio, after: Ratio) -> Text { "{before.percent()} -> {after.percent()}" }
+
+fn check_moves(text: Str, plant: Plant, cases: [Case], now: [Ratio], top: Int) {
+  var rows = List<Text>(), furthest = List<Ratio>()
+  for point in swabbed_points(plant) {
+    alone = plant.source_odds(plant.joint(cases, plant.taken.filter(swab => swab.point == point)))
+    without = plant.source_odds(plant.joint(cases, plant.taken.filter(swab => swab.point != point)))
+    lengths = List.filled_by(now.size, at => {
+      if_first = plant.sources[at].prior.distance(alone[at])
+      if_last = without[at].distance(now[at])
+      if if_first.exceeds(if_last) { if_first } else { if_last }
+    })
+
+    at = largest_first(lengths)[0]
+    moved = if lengths[at].is_zero() {
+      "(none moved)"
+    } else {
+      "s{at} | {shift(plant.sources[at].prior, alone[at])} | {shift(without[at], now[at])}"
+    }
+
+    rows.push("p{point} | {results_at(plant, point)} | {moved}")
+    furthest.push(lengths[at])
+  }
+
+  var expected = largest_first(furthest).first_items(top).map(at => rows[at])
+  if not expected.is_empty() {
+    expected.insert(0, "Point | Results | Source | If first | If last")
+  }
+
+  expect rows_under(text, "RESULTS THAT MOVED THE ODDS MOST") == expected
+}
+
+// How much doubt one more swab at a point is expected to remove, and the rows for its readings.
+data Prospect { bits: F64, rows: List<Text> }
+
+fn prospect(plant: Plant, cases: [Case], point: Int) -> Prospect {
+  joint = plant.joint(cases, plant.taken)
+  now = plant.source_odds(joint)
+  var found = Prospect { bits: doubt(joint), rows: ["If it reads | Chance | Source moved most"] }
+  for swab in [Taken { point, is_positive: true }, Taken { point, is_positive: false }] {
+    then = plant.joint(cases, plant.taken + [swab])
+    likelihood = chance_of(then).over(chance_of(joint))
+    if likelihood.is_zero() { continue }
+    found.bits -= likelihood.to_float() * doubt(then)
+    after = plant.source_odds(then)
+    at = largest_first(List.filled_by(now.size, source => now[source].distance(after[source])))[0]
+    found.rows.push(
+      "{swab.reading()} | {likelihood.percent()} | s{at}, {shift(now[at], after[at])}"
+    )
+  }
+
+  found
+}
+
+// The program rounds to a billionth of a bit, and floats add a little noise.
+const rounding = 0.501e-9
+
+fn check_next_swab(text: Str, plant: Plant, cases: [Case], top: Int) {
+  prospects = List.filled_by(plant.points.size, point => prospect(plant, cases, point))
+  var left =
+    List.filled_by(prospects.size, point => point).filter(point => prospects[point].bits > 0.5e-9)
+  title =
+    text.lines().first_where(line => line.starts_with("NEXT SWAB: ")) else panic("it's missing")
+  expect (title == "NEXT SWAB: no recommendation") == left.is_empty()
+  if left.is_empty() { return }
+
+  rows = rows_under(text, title)
+  header = rows.find("Bits | Point | Test | So far") else panic("it's missing")
+  expect rows.size - header - 1 == min(top, left.size)
+  for place, row in rows[header + 1..] {
+    (shown, rest) = row.cut_text(" | ")
+    point = left.first_where(at => rest == "p{at} | t{at} | {results_at(plant, at)}")
+      else panic("this row is for no point that's left: {row}")
+    worth = prospects[point].bits
+    expect left.all(other => prospects[other].bits < worth + 2.0 * rounding)
+    expect (shown == "<0.001") == (worth < 0.001 - rounding)
+    if shown != "<0.001" {
+      expect ((shown.to_float() else -1.0) - worth).abs() < 0.0005 + rounding
+    }
+
+    if place == 0 {
+      expect title == "NEXT SWAB: p{point}" and rows[..header] == prospects[point].rows
+    }
+
+    left.retain(other => other != point)
+  }
+}
+
+fn can_give(plant: Plant, cases: [Case], points: [Int]) -> Bool {
+  not chance_of(plant.joint(cases, plant.taken.filter(swab => points.has(swab.point)))).is_zero()
+}
+
+fn check_conflict(text: Str, plant: Plant, cases: [Case]) {
+  rows = rows_under(text, "IMPOSSIBLE UNDER THIS MODEL")
+  named = swabbed_points(plant).filter(point => rows.has("p{point} | {results_at(plant, point)}"))
+  expect named.size == rows.size and not can_give(plant, cases, named)
+  expect named.all(spared => can_give(plant, cases, named.filter(point => point != spared)))
+  expect not ["Rank", "NEXT SWAB", "->", "/"].any(sign => text.contains(sign))
+}
+
+// These are the parts that every report has.
+fn check_frame(text: Str, plant: Plant) {
+  positives = plant.taken.count(swab => swab.is_positive)
+  counts = "{positives} positive and {plant.taken.size - positives} negative"
+  expect text.contains(
+    "\nSwabs: {counts}, at {swabbed_points(plant).size} of {plant.points.size} point"
+  )
+
+  guesses = List.filled_by(plant.points.size, at => at).filter(at => {
+    not Ratio(1, 1).exceeds(plant.points[at].false_positive.plus(plant.points[at].false_negative))
+  })
+
+  warning = "\nCHECK THE ERROR RATES OF: {guesses.map(at => "t{at}").join(", ")}\n"
+  expect if guesses.is_empty() { not text.contains("CHECK") } else { text.contains(warning) }
+
+  body = text.strip_suffix(
+    "No swab result, and nothing in this report, clears any product for release.\n"
+  ) else panic("the caution is missing")
+  expect not ["safe", "free", "clear", "clean", "release", "product"].any(
+    word => body.lower_ascii().contains(word)
+  )
+}
+
 // Returns false if the results are impossible.
 fn check_report(plant: Plant, top: RowCount) -> Bool {
   written = report_on(plant, top)
   cases = plant.cases()
   joint = plant.joint(cases, plant.taken)
+  check_frame(written.text, plant)
   expect written.is_impossible == chance_of(joint).is_zero()
-  if written.is_impossible { return false }
+  if written.is_impossible {
+    check_conflict(written.text, plant, cases)
+    return false
+  }
 
   now = plant.source_odds(joint)
   check_sources(written.text, plant, now)
   check_explanations(written.text, plant, joint, top)
+  check_moves(written.text, plant, cases, now, top)
+  check_next_swab(written.text, plant, cases, top)
   true
 }
 
@@ -90,4 +233,11 @@ test "the report on a random plant matches the slow model" (seed: u64) {
   _ = check_report(plant, 1 + rng.below(9))
 }
 
-test "so does the report on a dozen sources" { expect check_report(Plant.random(1, 12, 3), 20) }
+// These seeds give plants with a swab at every point.
+test "so does the report on a dozen sources, whether or not its results are possible" {
+  set_time_limit(120s)
+  (seed, is_possible) = each((4, true), (5, true), (3, false))
+  plant = Plant.random(u64(seed), 12, 4)
+  expect swabbed_points(plant).size == 4
+  expect check_report(plant, 20) == is_possible
+}
