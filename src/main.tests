@@ -70,6 +70,34 @@ test "a positive that's put down to a false alarm comes with a warning" with sce
   })
 }
 
+// No list of banned words could stop these from coming to sound like an all-clear.
+test "the notes that could reassure a reader keep their wording" with scenarios {
+  with_model(two_sources, () => {
+    printed = run_on("mixer: negative\npacker: positive").stdout.words().list().join(" ")
+    expect printed.contains(
+      "(none of the listed sources) The first explanation takes every positive for a false alarm. "
+        + "A source that isn't listed could also have caused them, and hasn't been weighed. RESULTS"
+    )
+    expect printed.contains(
+      "no recommendation No swab at a listed point is expected to move the odds measurably. EXACT"
+    )
+  })
+}
+
+test "thousands of negatives all count, and still rule nothing out" with scenarios {
+  with_model(two_sources, () => {
+    printed = run_on("packer: negative\n".repeat(3000)).stdout
+    expect printed.contains("Swabs: 0 positive and 3000 negative, at 1 of 3 points\n")
+    expect printed.contains("gloves  25.00%  <0.01%\n")
+  })
+}
+
+test "five explanations are listed unless --top says otherwise" with scenarios {
+  with_model(two_sources + "\nsource rework: 0.5", () => {
+    expect run_command("model").stdout.contains("(3 other explanations)")
+  })
+}
+
 test "a result that moves nothing says so" with scenarios {
   with_model(two_sources, () => {
     expect run_on("office: negative").stdout.contains("office  1 negative  (none moved)\n")
@@ -97,6 +125,12 @@ test "a test that's no better than guessing is pointed out" with scenarios {
     write_file("poor", two_sources.replace("negative 20%", "negative 89.9%"))
     expect run_command("swapped").stdout.contains("CHECK THE ERROR RATES OF: strip\n")
     expect not run_command("poor").stdout.contains("CHECK")
+  })
+}
+
+test "a poor test is named once, however many points use it" with scenarios {
+  with_model(two_sources.replace("false negative 0", "false negative 1"), () => {
+    expect run_command("model").stdout.contains("CHECK THE ERROR RATES OF: perfect\n")
   })
 }
 

@@ -47,6 +47,13 @@ test "a name has to be declared before it's used" {
   expect refusal("reaches oven: 1%") == `1: a "reaches" line has to follow its source`
 }
 
+test "part of a name isn't taken for the whole" {
+  expect refusal_of_sixth_line("point oven: {each("", "rapid", "strip", "rapid strips")}")
+    .starts_with("6: no test named")
+  expect refusal_of_sixth_line("reaches {each("mixer", "#2", "mixer #22")}: 1%")
+    .starts_with("6: no point named")
+}
+
 test "a mistyped line is refused" {
   expect refusal_of_sixth_line("source gloves: 20")
     == `6: "20" isn't a chance from 0 to 1, such as 20%, 0.2 or 1/5`

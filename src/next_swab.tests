@@ -18,8 +18,8 @@ const plant = """
     reaches packer: 1
   """
 
-fn candidates(results: Str) -> List<Text> {
-  parsed = model_file.parse(plant)
+fn candidates(results: Str, model_text: Str = plant) -> List<Text> {
+  parsed = model_file.parse(model_text)
   every_point = evidence.gather(parsed.points, swabs.parse(results, parsed.points))
   found = odds.weigh(parsed.sources, evidence.tested_only(every_point)) else panic("it's possible")
   rank(parsed.sources, every_point, found)
@@ -33,6 +33,12 @@ test "a coin toss is worth a bit, ties keep their order, and noise alone is wort
 test "what's settled isn't swabbed again" {
   expect candidates("mixer: positive") == ["packer 811278124"]
   expect candidates("mixer: positive\npacker: negative").is_empty()
+}
+
+// These are worth 0.75 and 0.38 billionths of a bit.
+test "a swab is recommended down to half a billionth of a bit" {
+  expect candidates("mixer: positive", plant.replace("1/4", "1/49000000000")) == ["packer 1"]
+  expect candidates("mixer: positive", plant.replace("1/4", "1/100000000000")).is_empty()
 }
 
 // The doubt about the combination, in bits. The program works from the doubt about the reading.

@@ -227,14 +227,22 @@ fn check_report(plant: Plant, top: RowCount) -> Bool {
   true
 }
 
-test "the report on a random plant matches the slow model" (seed: u64) {
+fn check_random_report(seed: u64) {
   var rng = random.new(seed)
   plant = Plant.random(rng.next(), 1 + rng.below(6), 1 + rng.below(5))
   _ = check_report(plant, 1 + rng.below(9))
 }
 
+test "the report on a random plant matches the slow model" (seed: u64) { check_random_report(seed) }
+
+// A quick run tries too few seeds to meet a tie, or a table that's longer than --top.
+test "so do the reports on the first 300" {
+  set_time_limit(120s)
+  for seed in 0..300 { check_random_report(u64(seed)) }
+}
+
 // These seeds give plants with a swab at every point.
-test "so does the report on a dozen sources, whether or not its results are possible" {
+test "and the report on a dozen sources, whether or not its results are possible" {
   set_time_limit(120s)
   (seed, is_possible) = each((4, true), (5, true), (3, false))
   plant = Plant.random(u64(seed), 12, 4)

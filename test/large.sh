@@ -24,6 +24,10 @@ test ! -s notice
 test "$(grep -c '[0-9]/[0-9]' report)" = $((12 + 4096))
 sort -r results | "$PROGRAM" model - --top 4096 | cmp - report
 
+generate 16 1
+"$PROGRAM" model results > report 2> notice
+test ! -s notice
+
 generate 17 1
 "$PROGRAM" model results > report 2> notice
 grep -q 'weighing 131,072 combinations' notice
