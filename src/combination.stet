@@ -39,7 +39,6 @@ pub proof fn no_set_has_two_numbers(sources: SourceCount, one: Combination, othe
   claim one == other
 
   if sources > 0 {
-    prove includes(one, 0) == includes(other, 0)
     prove every source in 0..sources - 1 {
       includes(one / 2, source) == includes(other / 2, source)
     } by {

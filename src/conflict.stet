@@ -19,17 +19,12 @@ pub fn narrow(sources: Sources, findings: [Finding]) -> List<Finding> {
 
   var kept = copy findings
   for at in reverse 0..findings.size {
-    invariant at <= kept.size
-    invariant every named in kept { findings.has(named) }
-    invariant not can_happen(sources, kept)
     invariant every needed in at..kept.size { can_happen(sources, kept.without(needed)) }
 
     spec before = kept
     spared = kept.remove(at)
-    prove kept == before.without(at)
     prove every needed in at..kept.size { can_happen(sources, kept.without(needed)) } by {
       fewer_can_happen(sources, before.without(needed + 1), at)
-      prove before.without(needed + 1).without(at) == kept.without(needed)
     }
 
     prove kept[..at] + [spared] + kept[at..] == before
@@ -44,8 +39,6 @@ fn is_possible(sources: Sources, findings: [Finding]) -> Bool {
   claim result == can_happen(sources, findings)
 
   for present in 0..combination.count(sources.size) {
-    invariant every tried in 0..present { weight_of(sources, findings, tried) == 0 }
-
     proof fits_all_or_none(findings, present)
     if odds.prior_weight(sources, present).is_zero() { continue }
     if findings.all(finding => not finding.likelihood(present).is_zero()) { return true }
@@ -72,6 +65,5 @@ proof fn fewer_can_happen(sources: Sources, findings: [Finding], at: Size) {
     }
   } by {
     fits_all_or_none(findings, present)
-    fits_all_or_none(findings.without(at), present)
   }
 }

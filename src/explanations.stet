@@ -72,11 +72,9 @@ pub fn rank(sources: Sources, findings: [Finding], found: Odds, limit: Int) -> R
   var best = List<Explanation>(), others = 0, weight_of_others = Nat.zero()
   for present in 0..combination.count(sources.size) {
     invariant are_likeliest(best, sources, findings, present, limit)
-    invariant every listed in best { listed.chance.whole == found.total }
     invariant best.size + others == possible_count(sources, findings, present)
     invariant best.sum(listed => listed.chance.yes.value()) + weight_of_others.value()
       == odds.total_weight(sources, findings, present)
-    invariant not best.is_empty() or weight_of_others.value() == 0
 
     weight = odds.weight(sources, findings, present)
     prove odds.total_weight(sources, findings, present + 1)

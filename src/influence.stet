@@ -61,8 +61,6 @@ pub fn rank(sources: Sources, findings: [Finding], found: Odds) -> List<Influenc
 
   var influences = List<Influence>()
   for finding, without in odds_without_each(sources, findings) {
-    invariant every one in influences { one.is_exact(sources, findings) }
-
     alone = odds.weigh(sources, findings[finding..finding + 1])
       else panic("some of a possible set of results are possible")
     var by_source = List.filled_by(sources.size, source => {
@@ -71,7 +69,6 @@ pub fn rank(sources: Sources, findings: [Finding], found: Odds) -> List<Influenc
       Influence { finding, source, if_first, if_last, furthest: longer_of(if_first, if_last) }
     })
 
-    prove every one in by_source { one.is_exact(sources, findings) }
     sort_furthest_first(edit by_source)
     influences.extend(by_source.first_items(1))
   }
@@ -99,12 +96,10 @@ fn odds_without_each(sources: Sources, findings: [Finding]) -> List<Odds> {
 
   var sums = List.filled(findings.size, Sums(sources.size))
   for present in 0..combination.count(sources.size) {
-    invariant sums.size == findings.size
     invariant every at, sum in sums { sum.covers(sources, findings.without(at), present) }
 
     weights = weights_without_each(sources, findings, present)
     for at, weight in weights {
-      invariant sums.size == findings.size
       invariant every other, sum in sums {
         sum.covers(sources, findings.without(other), if other < at { present + 1 } else { present })
       }
@@ -130,6 +125,8 @@ fn weights_without_each(sources: Sources, findings: [Finding], present: Combinat
   var products = List<Nat>(), earlier = odds.prior_weight(sources, present)
   for at, factor in factors {
     invariant products.size == at and earlier.value() == prior * fit_of_all(findings[..at], present)
+
+    // This pass gives each product the factors before its own, and the next one those after it.
     invariant every done, product in products {
       product.value() == prior * fit_of_all(findings[..done], present)
     }
@@ -152,7 +149,6 @@ fn weights_without_each(sources: Sources, findings: [Finding], present: Combinat
 
     proof fits_multiply(findings[..at], findings[at + 1..], present)
     proof fits_multiply(findings[at..at + 1], findings[at + 1..], present)
-    prove findings.without(at) == findings[..at] + findings[at + 1..]
     prove findings[at..] == findings[at..at + 1] + findings[at + 1..]
     products[at] = products[at].mul(later)
     later = later.mul(factor)

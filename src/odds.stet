@@ -169,14 +169,6 @@ pub fn Odds.likeliest_first(self) -> List<Int> {
 
   var order = List.filled_by(@of_source.size, source => source)
   order.sort_with((a, b) => @of_source[a].yes.compare(@of_source[b].yes) > 0)
-  prove every later in 0..order.size {
-    every earlier in 0..later {
-      @of_source[order[earlier]].yes.value() > @of_source[order[later]].yes.value()
-        or (@of_source[order[earlier]].yes.value() == @of_source[order[later]].yes.value()
-          and order[earlier] < order[later])
-    }
-  }
-
   order
 }
 

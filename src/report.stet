@@ -303,8 +303,6 @@ fn rank_labels(chances: [Chance]) -> List<Text> {
 
   var labels = List<Text>(), rank = 1
   for at, current in chances {
-    invariant labels.size == at
-    invariant every done, label in labels { label == decimal(rank_among(chances, chances[done])) }
     invariant rank == if at == 0 { 1 } else { rank_among(chances, chances[at - 1]) }
 
     proof rank_follows_the_last(chances, at)

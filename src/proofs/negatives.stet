@@ -72,13 +72,11 @@ pub proof fn negative_lowers_a_lone_suspect(
 
   spec others = findings.without(at)
   spec routes = later.point.routes
-  spec all = split(sources, others, routes, 1 << sources.size, none)
   spec own = split(sources, others, routes, 1 << sources.size, some(suspect))
   negative_moves_sources_toward_clean(sources, findings, at, later, before, after, suspect)
   sums_split(sources, findings, at, 1 << sources.size, suspect)
   lone_suspect_splits(sources, others, routes, 1 << sources.size, suspect)
   prove own.reached > 0
-  prove all.clean > own.clean
 }
 
 spec fn is_only_route(routes: [Route], suspect: SourceIndex) -> Bool {
@@ -124,8 +122,6 @@ proof fn one_fit_factors_out(findings: [Finding], at: Size, present: Combination
   if at < findings.size - 1 {
     one_fit_factors_out(before, at, present)
     prove findings.without(at)[..findings.size - 2] == before.without(at)
-  } else {
-    prove findings.without(at) == before
   }
 }
 
@@ -171,6 +167,7 @@ proof fn mixes_compare(own: Split, all: Split, earlier: Split, later: Split) {
   spec lean = own.reached * all.clean - own.clean * all.reached
   claim (fall > 0) == (lean > 0) and (fall < 0) == (lean < 0)
 
+  // The other terms cancel, and the second factor is positive.
   prove fall == lean * (later.clean * earlier.reached - later.reached * earlier.clean)
 }
 

@@ -15,21 +15,11 @@ proof fn rank_follows_the_last(chances: [Chance], at: Size) {
     prove every other in chances {
       other.exceeds(chances[at]) == other.exceeds(chances[at - 1])
     } by {
-      chance.chances_are_ordered(other, chances[at], chances[at - 1])
       chance.chances_are_ordered(other, chances[at - 1], chances[at])
     }
-
-    count_same(
-      chances,
-      other => other.exceeds(chances[at]),
-      other => other.exceeds(chances[at - 1]),
-    )
   } else {
-    prove every earlier in 0..at { chances[earlier].exceeds(chances[at]) } by {
-      chance.chances_are_ordered(chances[at - 1], chances[earlier], chances[at])
-    }
+    prove every earlier in 0..at { chances[earlier].exceeds(chances[at]) }
 
-    prove chances[..at].count(other => other.exceeds(chances[at])) == at
     prove chances[at..].count(other => other.exceeds(chances[at])) == 0
   }
 }
@@ -39,15 +29,7 @@ proof fn order_keeps_ranks(chances: [Chance], order: [Int], ordered: [Chance]) {
   require every at, index in order { 0 <= index < chances.size and ordered[at] == chances[index] }
 
   claim every one in ordered { rank_among(ordered, one) == rank_among(chances, one) } by {
-    spec all = range_list(0, chances.size)
-    permutation_filter(
-      order,
-      all,
-      index => 0 <= index < chances.size and chances[index].exceeds(one),
-    )
     prove ordered.count(other => other.exceeds(one))
       == order.count(index => 0 <= index < chances.size and chances[index].exceeds(one))
-    prove chances.count(other => other.exceeds(one))
-      == all.count(index => 0 <= index < chances.size and chances[index].exceeds(one))
   }
 }

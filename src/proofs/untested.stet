@@ -64,12 +64,10 @@ proof fn untested_scales_fit(findings: [Finding], present: Combination) {
     spec before = findings[..findings.size - 1]
     untested_scales_fit(before, present)
     if last.tally.positives + last.tally.negatives > 0 {
-      prove swabbed(findings) == swabbed(before) + [last]
       prove fit_of_all(swabbed(findings), present)
         == fit_of_all(swabbed(before), present) * fit(last.point, last.tally, present)
     } else {
       prove swabbed(findings) == swabbed(before)
-      prove fit(last.point, last.tally, present) == all_ways(last.point.routes)
     }
   }
 }
