@@ -58,9 +58,16 @@ pub fn rank(sources: Sources, findings: [Finding], found: Odds) -> List<Influenc
   proved require found.follows_from(sources, findings)
 
   claim every one in result { one.is_exact(sources, findings) }
+  claim if not sources.is_empty() {
+    is_permutation(result.map(one => one.finding), range_list(0, findings.size))
+  }
 
   var influences = List<Influence>()
   for finding, without in odds_without_each(sources, findings) {
+    invariant if not sources.is_empty() {
+      influences.map(one => one.finding) == range_list(0, finding)
+    }
+
     alone = odds.weigh(sources, findings[finding..finding + 1])
       else panic("some of a possible set of results are possible")
     var by_source = List.filled_by(sources.size, source => {
@@ -70,6 +77,7 @@ pub fn rank(sources: Sources, findings: [Finding], found: Odds) -> List<Influenc
     })
 
     sort_furthest_first(edit by_source)
+    prove by_source.size == sources.size and every one in by_source { one.finding == finding }
     influences.extend(by_source.first_items(1))
   }
 
