@@ -64,6 +64,8 @@ pub fn rank(sources: Sources, findings: [Finding], found: Odds) -> List<Influenc
 
   var influences = List<Influence>()
   for finding, without in odds_without_each(sources, findings) {
+    // Sorting and picking keep what's true of every item.
+    invariant every one in influences { one.is_exact(sources, findings) }
     invariant if not sources.is_empty() {
       influences.map(one => one.finding) == range_list(0, finding)
     }
@@ -76,6 +78,8 @@ pub fn rank(sources: Sources, findings: [Finding], found: Odds) -> List<Influenc
       Influence { finding, source, if_first, if_last, furthest: longer_of(if_first, if_last) }
     })
 
+    // Each move's ends come from the odds that `weigh` or `odds_without_each` proved.
+    prove every one in by_source { one.is_exact(sources, findings) }
     sort_furthest_first(edit by_source)
     prove by_source.size == sources.size and every one in by_source { one.finding == finding }
     influences.extend(by_source.first_items(1))
