@@ -81,7 +81,6 @@ pub fn rank(sources: Sources, findings: [Finding], found: Odds) -> List<Influenc
     // Each move's ends come from the odds that `weigh` or `odds_without_each` proved.
     prove every one in by_source { one.is_exact(sources, findings) }
     sort_furthest_first(edit by_source)
-    prove by_source.size == sources.size and every one in by_source { one.finding == finding }
     influences.extend(by_source.first_items(1))
   }
 

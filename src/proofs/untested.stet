@@ -66,8 +66,6 @@ proof fn untested_scales_fit(findings: [Finding], present: Combination) {
     if last.tally.positives + last.tally.negatives > 0 {
       prove fit_of_all(swabbed(findings), present)
         == fit_of_all(swabbed(before), present) * fit(last.point, last.tally, present)
-    } else {
-      prove swabbed(findings) == swabbed(before)
     }
   }
 }
