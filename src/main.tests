@@ -195,6 +195,18 @@ test "a bad file is refused by name and line, with no report" with scenarios {
   })
 }
 
+// A zero-width space often comes along with text that's pasted from a web page or a chat.
+test "an invisible character can't hide a positive, or let a source in twice" with scenarios {
+  with_model(two_sources, () => {
+    write_file("hidden", two_sources + "\npoint \u{200b}#3 belt: strip")
+    write_file("twice", two_sources + "\nsource tahini\u{200b}: 1/2")
+    expect run_command("hidden -", input: "#3 belt: positive")
+      == refused("hidden:12: a point's name can't begin with #, or its results would be comments")
+    expect run_command("twice")
+      == refused("twice:12: there's already a source named \"tahini\u{200b}\"")
+  })
+}
+
 test "a report that can't be written is an error" with scenarios {
   with_model(two_sources, () => {
     process = start_command("model")
