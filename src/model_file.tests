@@ -1,3 +1,4 @@
+import unicode
 import ./typos
 
 const small_model = """
@@ -82,6 +83,38 @@ test "any kind of space in a name is a space" {
 
 test "a space can't hide the # that would turn a point's results into comments" {
   expect refusal_of_sixth_line("point \u{a0}#3: rapid strip").starts_with("6: a point's name can't")
+}
+
+// Every character that Unicode calls invisible, apart from the byte-order mark, which is a space
+// here, and the marks of direction, which are refused wherever they are.
+fn invisible_characters() -> List<Char> {
+  var found = List<Char>()
+  ranges = unicode.property_ranges("Default_Ignorable_Code_Point") else panic("it's a property")
+  for range in ranges.chunks(2) {
+    for code in range[0]..=range[1] {
+      found.push(Char.of(u32(code)) else panic("it's a character"))
+    }
+  }
+
+  found.filter(c => c != '\u{feff}' and not c.is_unsafe_to_print())
+}
+
+test "a name is taken as it looks, whatever invisible character it has and wherever" {
+  // The * stands for the character.
+  (line, answer) = each(
+    ("source *tahini tote*: 1%", "6: there's already a source"),
+    ("source ta*hini * tote: 1%", "6: there's already a source"),
+    ("point * mixer #*2: rapid strip", "6: there's already a point"),
+    ("test rapid* strip: false positive 0, false negative 0", "6: there's already a test"),
+    ("reaches mixer #2*: 1%", "6: this source already reaches"),
+    ("point *#3: rapid strip", "6: a point's name can't begin with #"),
+    ("point * *#3: rapid strip", "6: a point's name can't begin with #"),
+    ("point oven*: *rapid strip", "accepted"),
+    ("source tahini*tote: 1%", "accepted"),
+  )
+  for hidden in invisible_characters() {
+    expect refusal_of_sixth_line(line.replace("*", "{hidden}")).starts_with(answer)
+  }
 }
 
 test "a model needs an allergen, a point and a source" {

@@ -52,14 +52,17 @@ test "a tally is described by its counts" {
   expect Tally { positives: 1, negatives: 3 }.describe() == "1 positive, 3 negative"
 }
 
-table Piece       | text: Str {
-  letter          | "a"
-  capital         | "A"
-  hash            | "#"
-  space           | " "
-  tab             | "\t"
-  no_break_space  | "\u{a0}"
-  byte_order_mark | "\u{feff}"
+// `typed` is what someone who sees the piece would type for it.
+table Piece        | text: Str  | typed: Str {
+  letter           | "a"        | "a"
+  capital          | "A"        | "A"
+  hash             | "#"        | "#"
+  space            | " "        | " "
+  tab              | "\t"       | " "
+  no_break_space   | "\u{a0}"   | " "
+  byte_order_mark  | "\u{feff}" | " "
+  zero_width_space | "\u{200b}" | ""
+  soft_hyphen      | "\u{ad}"   | ""
 }
 
 type Name = List<Piece> where it.size <= 4
@@ -77,6 +80,7 @@ test "whatever a point is called, a result for it is counted there" (name: Name,
     return
   }
 
-  expect parse("{spelled(name)}: positive", parsed.points)
+  typed = name.map(piece => piece.typed).join("")
+  expect parse("{each(spelled(name), typed)}: positive", parsed.points)
     == [Swab { point: 1, reading: :positive }]
 }
