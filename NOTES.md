@@ -22,8 +22,10 @@
 
 ## Other rules that a user would notice
 - Names match whatever their case, and any run of spaces, even no-break ones, counts as one space.
-  So does a byte-order mark. Names can't have a colon, a point's can't begin with #, and a test's
-  can't contain one. Keywords such as `source` are in lower case.
+  So does a byte-order mark. Other invisible characters, such as a zero-width space, count as
+  nothing in a name, but letters that only look alike, such as Latin and Cyrillic a, differ.
+- Names can't have a colon, a point's can't begin with #, and a test's can't contain one. Keywords
+  such as `source` are in lower case.
 - A # begins a comment at the start of a line, or after the colon.
 - A bare number is a chance from 0 to 1, so `1` is 100% and `20` is refused.
 - A model needs at least one point and one source. Nothing in it may be declared twice.

@@ -37,9 +37,16 @@ pub data Point { name: Text, test: Test, routes: List<Route> }
 
 pub data Model { allergen: Text, sources: Sources, points: List<Point> }
 
-// Names match whatever their case.
-pub fn is_same_name(a: Str, b: Str) -> Bool { unicode.name_key(a) == unicode.name_key(b) }
+// A name as it's compared: without its case, or any invisible characters that were pasted with it.
+// Those stay in the name that's printed, since some scripts need them.
+pub fn name_key(name: Str) -> Text {
+  visible = unicode.split_where(name, c => unicode.is_default_ignorable(c)).join("")
+  unicode.name_key(unicode.words(visible).join(" "))
+}
+
+pub fn is_same_name(a: Str, b: Str) -> Bool { name_key(a) == name_key(b) }
 
 pub fn find_point(points: [Point], name: Str) -> Size? {
-  points.find_where(point => is_same_name(point.name, name))
+  key = name_key(name)
+  points.find_where(point => name_key(point.name) == key)
 }

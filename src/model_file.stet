@@ -2,7 +2,7 @@
 import ./chance { Chance }
 import ./combination { SourceIndex, max_sources }
 import ./entries { Entry, Mistake }
-import ./model { Model, Point, Route, Source, Sources, Test, find_point, is_same_name }
+import ./model { Model, Point, Route, Source, Sources, Test, find_point, is_same_name, name_key }
 
 // What the lines so far have declared.
 type Draft {
@@ -75,7 +75,7 @@ fn Draft.add_point(edit self, name: Str, entry: Entry) {
     fail entry.mistake("there's already a point named \"{name}\"")
   }
 
-  if name.starts_with("#") {
+  if name_key(name).starts_with("#") {
     fail entry.mistake("a point's name can't begin with #, or its results would be comments")
   }
 
