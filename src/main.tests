@@ -70,6 +70,13 @@ test "a positive that's put down to a false alarm comes with a warning" with sce
   })
 }
 
+test "that warning isn't lost when a positive somewhere else has a source" with scenarios {
+  with_model(two_sources + "\npoint finished bar: strip", () => {
+    alone = "finished bar: positive\n".repeat(3)
+    expect run_on(each(alone, alone + "mixer: positive")).stdout.contains("false alarm")
+  })
+}
+
 // No list of banned words could stop these from coming to sound like an all-clear.
 test "the notes that could reassure a reader keep their wording" with scenarios {
   with_model(two_sources, () => {
