@@ -64,10 +64,17 @@ fn check_explanations(text: Str, plant: Plant, joint: [Case], top: Int) {
     rows.push("{rest.percent()} | ({(order.size - top).with_commas()} other {noun})")
   }
 
+  // No positive is written off in silence, where the first explanation can't have caused it.
+  written_off = swabbed_points(plant).filter(point => {
+    plant.taken.has(Taken { point, is_positive: true })
+      and possible[order[0]].clean[point] == Ratio(1, 1)
+  })
+
+  expect text.contains("false alarm") == not written_off.is_empty()
+  rows.append(written_off.map(point => "p{point} | {results_at(plant, point)}"))
+
   expect rows_under(text, "WHOLE EXPLANATIONS") == rows
   expect rows_under(text, "EXACT FRACTIONS: WHOLE EXPLANATIONS") == fractions
-  expect text.contains("false alarm")
-    == (possible[order[0]].present.is_empty() and plant.taken.any(swab => swab.is_positive))
 }
 
 fn results_at(plant: Plant, point: Int) -> Text {
