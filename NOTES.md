@@ -38,7 +38,8 @@
   of a bit is never recommended, so there may be no recommendation.
 - For impossible results, the report names one set of points whose results can't all be true, and
   from which no point can be dropped. There may be others.
-- The report warns if a test in use has error rates that add up to 100% or more, and if the
-  likeliest explanation is that no source is present although a swab was positive.
+- The report warns if a test in use has error rates that add up to 100% or more.
+- It also warns of each point that read positive although no source in the first explanation can
+  reach it, and lists them all, whatever `--top` is.
 - More than 16 sources bring a notice on standard error, since the run may be long. More than 62 are
   refused, since their combinations can't be numbered.

@@ -110,6 +110,25 @@ pub fn Finding.likelihood(self, present: Combination) -> Nat {
   reached.mul(@if_reached).add(clean.mul(@if_clean))
 }
 
+// Whether the point read positive, although this combination is sure to leave it clean.
+pub fn Finding.is_unexplained_by(self, present: Combination) -> Bool {
+  claim result
+    == (@tally.positives > 0 and clean_ways(@point.routes, present) == all_ways(@point.routes))
+
+  proof reaching_takes_a_route(@point.routes, present)
+  is_reachable =
+    @point.routes.any(route => includes(present, route.source) and not route.reach.yes.is_zero())
+  @tally.positives > 0 and not is_reachable
+}
+
+proof fn reaching_takes_a_route(routes: [Route], present: Combination) {
+  claim (clean_ways(routes, present) < all_ways(routes)) == any route in routes {
+    includes(present, route.source) and route.reach.yes.value() > 0
+  }
+
+  if not routes.is_empty() { reaching_takes_a_route(routes[..routes.size - 1], present) }
+}
+
 // One finding for each point, in the model's order, whether or not it was swabbed.
 pub fn gather(points: [Point], results: [Swab]) -> List<Finding> {
   claim result.size == points.size

@@ -82,8 +82,9 @@ test "the notes that could reassure a reader keep their wording" with scenarios 
   with_model(two_sources, () => {
     printed = run_on("mixer: negative\npacker: positive").stdout.words().list().join(" ")
     expect printed.contains(
-      "(none of the listed sources) The first explanation takes every positive for a false alarm. "
-        + "A source that isn't listed could also have caused them, and hasn't been weighed. RESULTS"
+      "(none of the listed sources) The first explanation takes every positive at these points for "
+        + "a false alarm. A source or a route that isn't listed could also have caused them, and "
+        + "hasn't been weighed. packer 1 positive RESULTS"
     )
     expect printed.contains(
       "no recommendation No swab at a listed point is expected to move the odds measurably. EXACT"

@@ -95,15 +95,13 @@ fn test_warning(model: Model) -> Text {
 fn impossibility(model: Model, findings: [Finding]) -> Text {
   proved require not conflict.can_happen(model.sources, findings)
 
-  rows: List<List<Text>> = conflict.narrow(model.sources, findings)
-    .map(finding => [finding.point.name, finding.tally.describe()])
   heading("IMPOSSIBLE UNDER THIS MODEL")
     + paragraph("""
       No combination of the listed sources could give these results, so nothing is ranked.
       This much is already impossible:
       """)
     + "\n"
-    + columns(rows, [])
+    + results_table(conflict.narrow(model.sources, findings))
     + "\n"
     + paragraph("""
       Look for a source or a route that isn't listed, a chance of 0% or 100% that's too sure,
@@ -181,12 +179,20 @@ fn explanation_section(model: Model, findings: [Finding], ranking: Ranking) -> T
 // The model can only put a positive that it can't explain down to a false alarm, which would be a
 // dangerous thing to leave unsaid.
 fn unlisted_source_warning(findings: [Finding], ranking: Ranking) -> Text {
-  is_none_likeliest = ranking.best.first()?.present == some(0)
-  if not is_none_likeliest or findings.all(finding => finding.tally.positives == 0) { return "" }
-  "\n" + paragraph("""
-    The first explanation takes every positive for a false alarm. A source that isn't listed
-    could also have caused them, and hasn't been weighed.
-    """)
+  unexplained = findings.filter(finding => finding.is_unexplained_by(ranking.best[0].present))
+  if unexplained.is_empty() { return "" }
+  "\n"
+    + paragraph("""
+      The first explanation takes every positive at these points for a false alarm. A source or a
+      route that isn't listed could also have caused them, and hasn't been weighed.
+      """)
+    + "\n"
+    + results_table(unexplained)
+}
+
+fn results_table(findings: [Finding]) -> Text {
+  rows: List<List<Text>> = findings.map(finding => [finding.point.name, finding.tally.describe()])
+  columns(rows, [])
 }
 
 fn influence_section(model: Model, findings: [Finding], found: Odds, top: RowCount) -> Text {
