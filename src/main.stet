@@ -5,9 +5,10 @@ import system
 import ./combination
 import ./entries { Mistake }
 import ./evidence
+import ./model { Model }
 import ./model_file
 import ./report
-import ./swabs
+import ./swabs { Swab }
 
 // Weighs possible allergen sources against swab results, and picks the next swab.
 data Options {
@@ -29,6 +30,7 @@ const exit_output_lost: u8 = 3
 const quick_source_count = 16
 
 type Failure { exit_code: u8, message: Text }
+  claim @exit_code >= 2
 
 fn bad_input(file_name: Str, mistake: Mistake) -> Failure {
   place = if mistake.line_number is some(line) { "{file_name}:{line}" } else { "{file_name}" }
@@ -54,6 +56,21 @@ fn run(options: Options) -> u8 {
     }
   }
 
+  // It's made from the model and all of the results that were read, with the options as given.
+  claim before report.write(reported, every_point, asked) {
+    read_and_parse<Model> returned reported
+      and (any evidence.gather(points, counted) returned gathered {
+        gathered == every_point
+          and points == reported.points
+          and if options.results is none {
+            counted.is_empty()
+          } else {
+            any read_and_parse<List<Swab>> returned entered { entered == counted }
+          }
+      })
+      and asked == report.Detail { top: options.top, has_fractions: not options.brief }
+  }
+
   model = read_and_parse(options.model.path(), options.model.text(), model_file.parse)
   results = if options.results is some(file) {
     read_and_parse(file.path(), file.text(), text => swabs.parse(text, model.points))
@@ -76,6 +93,10 @@ fn run(options: Options) -> u8 {
 }
 
 fn main() -> u8 {
+  // No failure can pass for a report, whether of a ranking or of impossible results.
+  claim if run failed _ { result >= 2 }
+  claim every run returned exit_code { result == exit_code }
+
   options = cli.read<Options>("swabs") catch e { return cli.report(e) }
   run(options) catch failure {
     io.report(failure.exit_code, "swabs: {system.unquoted_line(failure.message)}")
