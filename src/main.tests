@@ -34,6 +34,32 @@ test "the whole report, for a case that can be worked by hand" with scenarios {
   })
 }
 
+// The thorough tests damage these files, so they have every part of the two formats.
+test "the same case gives the same report, however its files are written" with scenarios {
+  pasted_model = """
+    \u{feff}# Line 2, after the café's order
+    allergen: sesame  # declared: none
+
+    test strip: false positive .1, false negative 20.0 %
+    test perfect: false positive 0%, false negative 0/3
+    point mixer: Perfect
+    point packer:\tstrip
+    source gloves: 0.25
+    \treaches MIXER: 100%
+    \treaches pack\u{ad}er: 2 / 2
+    point office\u{a0}: perfect
+    source tahini: 50%
+      reaches mixer: 1.0
+    """
+  with_model(pasted_model.replace("\n", "\r\n"), () => {
+    write_file(
+      "results",
+      "# Tuesday\r\nPacker: NEGATIVE # 6:00\n\noffice: untested\nmixer:positive",
+    )
+    expect run_command("model results") == CommandResult { stdout: expected_report }
+  })
+}
+
 test "impossible results are flagged, with no ranking" with scenarios {
   with_model(two_sources, () => {
     expect run_on("mixer: positive\noffice: positive\npacker: negative")
