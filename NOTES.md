@@ -10,6 +10,19 @@
   if they had come first and as if they had come last, and take the largest move in any source.
 - **What is "most informative"?** We take the swab that is expected to say the most about which
   combination of sources is present (mutual information). Cost and time aren't counted.
+- **Should a comment that reads like an entry be refused?** Today it's a comment. So the result
+  `#3 mixer: positive` is skipped, and with `# source gloves: 10%` the `reaches` lines below it go
+  to the source above. Both change the odds with no warning. Refusing them would also stop people
+  from keeping an old line as a comment.
+- **Should the report name the positives that only a catch-all source explains?** A source of 100%
+  that reaches every point explains any positive, so the warning of unexplained positives never
+  appears, and such a point may be in no table. Listing every positive would show it.
+- **Should `--top` cut through a tie?** It does, so an explanation that ties for first can be among
+  the "other explanations", with no sign of that. The list could run on to the end of the tie.
+- **Should a bare `1` be refused?** It's read as 100%, though its writer may have meant 1%. A prior
+  shows that in the report, but a route doesn't.
+- **Should names that read like the report's own words be refused?** They're printed as given, so a
+  source called `salt + pepper` looks like two, and `safe line` puts "safe" in the report.
 
 ## Rules that must always hold
 1. A source's odds are exact, and count every combination that it's in, alone or with others.
