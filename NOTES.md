@@ -1,15 +1,6 @@
 # Notes
 
 ## Open questions about the spec
-- **Do two swabs of one point see the same residue?** We assume so: a point is reached or it isn't,
-  and only the test's errors differ between its swabs. If the line was cleaned and run again in
-  between, the later swab needs a point of its own.
-- **Are sources, and their routes to the points, independent?** We assume so, since the spec gives
-  one chance for each and nothing that ties them together.
-- **What does "moved the odds most" mean, when order mustn't matter?** We weigh a point's results as
-  if they had come first and as if they had come last, and take the largest move in any source.
-- **What is "most informative"?** We take the swab that is expected to say the most about which
-  combination of sources is present (mutual information). Cost and time aren't counted.
 - **Should a comment that reads like an entry be refused?** Today it's a comment. So the result
   `#3 mixer: positive` is skipped, and with `# source gloves: 10%` the `reaches` lines below it go
   to the source above. Both change the odds with no warning. Refusing them would also stop people
@@ -21,8 +12,6 @@
   the "other explanations", with no sign of that. The list could run on to the end of the tie.
 - **Should a bare `1` be refused?** It's read as 100%, though its writer may have meant 1%. A prior
   shows that in the report, but a route doesn't.
-- **Should names that read like the report's own words be refused?** They're printed as given, so a
-  source called `salt + pepper` looks like two, and `safe line` puts "safe" in the report.
 
 ## Rules that must always hold
 1. A source's odds are exact, and count every combination that it's in, alone or with others.
@@ -34,6 +23,15 @@
 7. A line that I mistyped is refused, and never skipped or guessed at.
 
 ## Other rules that a user would notice
+- Two swabs of one point see the same residue, and only the test's errors differ between them. If
+  the line was cleaned and run again in between, the later swab needs a point of its own.
+- For "moved the odds most", a point's results are weighed as if they had come first and as if they
+  had come last, and the largest move in any source counts.
+- The "most informative" swab is the one that's expected to say the most about which combination of
+  sources is present (mutual information). Cost and time aren't counted.
+- Sources are independent, and so are their routes to the points.
+- Names that read like the report's own words, such as `salt + pepper` or `safe line`, are allowed,
+  and are printed as given.
 - Names match whatever their case, and any run of spaces, even no-break ones, counts as one space.
   So does a byte-order mark. Other invisible characters, such as a zero-width space, count as
   nothing in a name, but letters that only look alike, such as Latin and Cyrillic a, differ.
