@@ -241,6 +241,27 @@ test "an invisible character can't hide a positive, or let a source in twice" wi
   })
 }
 
+const mixer_and_wrapper = """
+  allergen: sesame
+  test strip: false positive 1%, false negative 5%
+  point mixer: strip
+  point wrapper: strip
+  source rework bin: 10%
+
+  """
+
+test "a route is refused if its source is commented out" with scenarios {
+  model_text = mixer_and_wrapper + """
+      reaches mixer: 80%
+    # source gloves: 10%
+      reaches wrapper: 90%
+    """
+  with_model(model_text, () => {
+    expect run_on("wrapper: positive")
+      == refused(`model:8: the source "gloves" is commented out, so comment out this route too`)
+  })
+}
+
 test "a report that can't be written is an error" with scenarios {
   with_model(two_sources, () => {
     process = start_command("model")
