@@ -142,6 +142,58 @@ test "a model's line with one wrong key is refused or read, and never skipped" {
   }
 }
 
+test "whichever lines are commented out, a route is its own source's or is refused" {
+  // Each source's routes have its own prior as their chance, so a stray one shows.
+  lines = [
+    "source bin: 1%",
+    "reaches mixer #2: 1%",
+    "source  glove #2 : 2/100 # a guess",
+    "reaches mixer #2: 2%",
+    "point oven: rapid strip",
+    "reaches oven: 2%",
+    "source Trays: .03",
+    "reaches oven: 3%",
+  ]
+
+  // Where each route is, and its source's place and name.
+  routes = [(1, 0, "bin"), (3, 2, "glove #2"), (5, 2, "glove #2"), (7, 6, "Trays")]
+  head = small_model.lines()[..3].join("\n")
+  prefix = each("#", "# ", "\t  ##  ", "# #\u{a0}#\t", "\u{feff}#\u{feff}")
+  for chosen in 0..(1 << lines.size) {
+    // The point's line always stays, since routes need it.
+    is_out = List.filled_by(lines.size, at => (chosen >> at) % 2 == 1 and at != 4)
+    body = List.filled_by(lines.size, at => if is_out[at] { prefix + lines[at] } else { lines[at] })
+    text = "{head}\n{body.join("\n")}\nsource last: 4%"
+    kept = routes.filter(((at, _, _)) => not is_out[at])
+    if kept.first_where(((_, source_at, _)) => is_out[source_at]) is some((at, _, name)) {
+      expect refusal(text).starts_with("{at + 4}: the source \"{name}\" is commented out")
+      continue
+    }
+
+    parsed = parse(text)
+    read_routes = parsed.points.flat_map(point => point.routes)
+    expect read_routes.size == kept.size
+    expect read_routes.all(route => route.reach == parsed.sources[route.source].prior)
+  }
+}
+
+test "a comment that isn't a whole source line leaves the routes below it alone" {
+  comment = each(
+    "# source of this figure: the audit",
+    "# source gloves: 20",
+    "# source gloves: 10% or so",
+    "# source gloves 10%",
+    "# source: 10%",
+    "# sources of dust: 10%",
+    "# Source gloves: 10%",
+    "# old source gloves: 10%",
+    "reaches belt: 5%  # source audit: 6%",
+  )
+  points = "point oven: rapid strip\npoint belt: rapid strip"
+  parsed = parse("{small_model}\n{points}\n{comment}\nreaches oven: 1%")
+  expect parsed.points[1].routes.map(route => Int(route.source)) == [0]
+}
+
 test "a damaged model is read or refused, and never crashes" (position: u16, new_byte: u8?) {
   var damaged = copy small_model.bytes
   index = Int(position) % damaged.size
