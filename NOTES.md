@@ -2,9 +2,7 @@
 
 ## Open questions about the spec
 - **Should a comment that reads like an entry be refused?** Today it's a comment. So the result
-  `#3 mixer: positive` is skipped, and with `# source gloves: 10%` the `reaches` lines below it go
-  to the source above. Both change the odds with no warning. Refusing them would also stop people
-  from keeping an old line as a comment.
+  `#3 mixer: positive` is skipped, which changes the odds with no warning.
 - **Should the report name the positives that only a catch-all source explains?** A source of 100%
   that reaches every point explains any positive, so the warning of unexplained positives never
   appears, and such a point may be in no table. Listing every positive would show it.
@@ -21,6 +19,7 @@
 5. The report never tells me that a product is safe.
 6. Results that can't happen under my model are flagged, and nothing is ranked.
 7. A line that I mistyped is refused, and never skipped or guessed at.
+8. Commenting out a source never gives its routes to another source.
 
 ## Other rules that a user would notice
 - Two swabs of one point see the same residue, and only the test's errors differ between them. If
@@ -38,6 +37,9 @@
 - Names can't have a colon, a point's can't begin with #, and a test's can't contain one. Keywords
   such as `source` are in lower case.
 - A # begins a comment at the start of a line, or after the colon.
+- Only a comment on a line of its own counts as a commented-out source, and a refusal names the
+  nearest one. So an old `source` line can be kept as a comment above the new one, but not between
+  that and its routes.
 - A bare number is a chance from 0 to 1, so `1` is 100% and `20` is refused.
 - A model needs at least one point and one source. Nothing in it may be declared twice.
 - A point has one test. Two identical result lines are two swabs.

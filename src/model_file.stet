@@ -1,7 +1,7 @@
 // Reads a model file. README.md describes the format.
 import ./chance { Chance }
 import ./combination { SourceIndex, max_sources }
-import ./entries { Entry, Mistake }
+import ./entries { Comment, Entry, Mistake }
 import ./model { Model, Point, Route, Source, Sources, Test, find_point, is_same_name, name_key }
 
 // What the lines so far have declared.
@@ -10,11 +10,17 @@ type Draft {
   tests: List<Test> = [],
   points: List<Point> = [],
   sources: Sources = [],
+  commented_source: Text? = none,  // the name on the latest source line, if that's commented out
 }
 
 pub fn parse(text: Str) -> Model {
   var draft = Draft {}
-  for entry in entries.parse(text) { draft.add(entry) }
+  for line in entries.parse(text) {
+    match line {
+      :entry(entry) => draft.add(entry)
+      :comment(comment) => draft.note(comment)
+    }
+  }
 
   allergen = draft.allergen else fail missing("allergen")
   if draft.points.is_empty() { fail missing("point") }
@@ -36,6 +42,13 @@ fn Draft.add(edit self, entry: Entry) {
     else => fail entry.mistake(
       "expected \"allergen:\", \"test NAME:\", \"point NAME:\", \"source NAME:\" or \"reaches POINT:\""
     )
+  }
+}
+
+fn Draft.note(edit self, comment: Comment) {
+  entry = comment.uncommented() else return
+  if entry.subject.cut(' ') is ("source", some(name)) and Chance.parse(entry.value) is not none {
+    @commented_source = name
   }
 }
 
@@ -94,10 +107,15 @@ fn Draft.add_source(edit self, name: Str, entry: Entry) {
   }
 
   @sources.push(Source { name, prior: parse_chance(entry.value, entry) })
+  @commented_source = none
 }
 
 // A route belongs to the latest source.
 fn Draft.add_route(edit self, point_name: Str, entry: Entry) {
+  if @commented_source is some(name) {
+    fail entry.mistake("the source \"{name}\" is commented out, so comment out this route too")
+  }
+
   source = SourceIndex.of(@sources.size - 1)
     else fail entry.mistake("a \"reaches\" line has to follow its source")
   index = find_point(@points, point_name)

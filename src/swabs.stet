@@ -13,7 +13,8 @@ pub data Tally { positives: Size = 0, negatives: Size = 0 }
 pub fn parse(text: Str, points: [Point]) -> List<Swab> {
   // No entry is skipped unless it says "untested", and each swab is at a point that gets tallied.
   claim if succeeds {
-    result.size == entries.parse(text).count(entry => entry.value.lower_ascii() != "untested")
+    result.size == entries.parse(text)
+      .count(line => line is :entry(entry) and entry.value.lower_ascii() != "untested")
   }
 
   claim if succeeds {
@@ -21,7 +22,8 @@ pub fn parse(text: Str, points: [Point]) -> List<Swab> {
   }
 
   var swabs = List<Swab>()
-  for entry in entries.parse(text) {
+  for line in entries.parse(text) {
+    :entry(entry) = line else continue
     point = find_point(points, entry.subject)
       else fail entry.mistake("the model has no point named \"{entry.subject}\"")
     word = entry.value.lower_ascii()
