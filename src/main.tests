@@ -103,6 +103,54 @@ test "that warning isn't lost when a positive somewhere else has a source" with 
   })
 }
 
+const expected_catch_all: Str = embed "../test/catch_all.out"
+const expected_two_positives: Str = embed "../test/two_positives_impossible.out"
+
+test "a positive that only a catch-all source explains is still named" with scenarios {
+  model_text = """
+    allergen: sesame
+    test strip: false positive 1%, false negative 5%
+    test lab: false positive 0.5%, false negative 2%
+    point mixer: strip
+    point wrapper: strip
+    point finished bar: lab
+    source rework bin: 10%
+      reaches mixer: 80%
+    source something else: 100%
+      reaches mixer: 1%
+      reaches wrapper: 1%
+      reaches finished bar: 1%
+    """
+  results = """
+    finished bar: positive
+    mixer: positive
+    finished bar: positive
+    wrapper: negative
+    mixer: negative
+    mixer: positive
+    finished bar: positive
+    """
+  with_model(model_text, () => {
+    expect run_command("model - --top 1 --brief", input: results)
+      == CommandResult { stdout: expected_catch_all }
+  })
+}
+
+test "an impossible report names the positives that aren't in its conflict too" with scenarios {
+  model_text = """
+    allergen: sesame
+    test perfect: false positive 0%, false negative 0%
+    point mixer: perfect
+    point office: perfect
+    source rework bin: 10%
+      reaches mixer: 80%
+    """
+  with_model(model_text, () => {
+    expect run_command("model - --brief", input: "office: positive\nmixer: positive\n")
+      == CommandResult { exit_code: 1, stdout: expected_two_positives }
+  })
+}
+
 // No list of banned words could stop these from coming to sound like an all-clear.
 test "the notes that could reassure a reader keep their wording" with scenarios {
   with_model(two_sources, () => {
