@@ -191,6 +191,14 @@ fn check_conflict(text: Str, plant: Plant, cases: [Case]) {
   expect not ["Rank", "NEXT SWAB", "->", "/"].any(sign => text.contains(sign))
 }
 
+fn check_positives(text: Str, plant: Plant) {
+  rows = swabbed_points(plant)
+    .filter(point => plant.taken.has(Taken { point, is_positive: true }))
+    .map(point => "p{point} | {results_at(plant, point)}")
+  expect rows_under(text, "POSITIVE SWABS") == rows
+  expect text.lines().find("POSITIVE SWABS") == if rows.is_empty() { none } else { 3 }
+}
+
 // These are the parts that every report has.
 fn check_frame(text: Str, plant: Plant) {
   positives = plant.taken.count(swab => swab.is_positive)
@@ -220,6 +228,7 @@ fn check_report(plant: Plant, top: RowCount) -> Bool {
   cases = plant.cases()
   joint = plant.joint(cases, plant.taken)
   check_frame(written.text, plant)
+  check_positives(written.text, plant)
   expect written.is_impossible == chance_of(joint).is_zero()
   if written.is_impossible {
     check_conflict(written.text, plant, cases)
