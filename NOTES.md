@@ -3,9 +3,6 @@
 ## Open questions about the spec
 - **Should a comment that reads like an entry be refused?** Today it's a comment. So the result
   `#3 mixer: positive` is skipped, which changes the odds with no warning.
-- **Should the report name the positives that only a catch-all source explains?** A source of 100%
-  that reaches every point explains any positive, so the warning of unexplained positives never
-  appears, and such a point may be in no table. Listing every positive would show it.
 - **Should `--top` cut through a tie?** It does, so an explanation that ties for first can be among
   the "other explanations", with no sign of that. The list could run on to the end of the tie.
 - **Should a bare `1` be refused?** It's read as 100%, though its writer may have meant 1%. A prior
@@ -20,6 +17,7 @@
 6. Results that can't happen under my model are flagged, and nothing is ranked.
 7. A line that I mistyped is refused, and never skipped or guessed at.
 8. Commenting out a source never gives its routes to another source.
+9. Every point that read positive is named in the report.
 
 ## Other rules that a user would notice
 - Two swabs of one point see the same residue, and only the test's errors differ between them. If

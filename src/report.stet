@@ -15,7 +15,7 @@ import ./swabs { Swab }
 
 pub type RowCount = Int where it >= 1, "has to be 1 or more"
 
-// `top` is the most rows that a table may have, apart from the sources'.
+// `top` is the most rows that a table may have, apart from the sources' and the positives'.
 pub data Detail { top: RowCount, has_fractions: Bool }
 
 pub data Report { text: Text, is_impossible: Bool }
@@ -45,7 +45,11 @@ pub fn write(model: Model, every_point: [Finding], detail: Detail) -> Report {
   }
 
   Report {
-    text: summary(model, findings) + test_warning(model) + body + caution,
+    text: summary(model, findings)
+      + positive_section(findings)
+      + test_warning(model)
+      + body
+      + caution,
     is_impossible: weighed is none,
   }
 }
@@ -75,6 +79,12 @@ fn summary(model: Model, findings: [Finding]) -> Text {
   points = model.points.size.with_noun("point", "points")
   "Looking for {model.allergen}: {sources}, in {combinations} combinations\n"
     + "Swabs: {positives} positive and {negatives} negative, at {findings.size} of {points}\n"
+}
+
+fn positive_section(findings: [Finding]) -> Text {
+  positives = findings.filter(finding => finding.tally.positives > 0)
+  if positives.is_empty() { return "" }
+  heading("POSITIVE SWABS") + results_table(positives)
 }
 
 // Such rates are a valid model, but far likelier to be a test's accuracy entered as its error.

@@ -1,6 +1,10 @@
 Looking for sesame: 2 sources, in 4 combinations
 Swabs: 2 positive and 1 negative, at 3 of 3 points
 
+POSITIVE SWABS
+  mixer   1 positive
+  office  1 positive
+
 IMPOSSIBLE UNDER THIS MODEL
   No combination of the listed sources could give these results, so nothing is
   ranked. This much is already impossible:

@@ -1,6 +1,9 @@
 Looking for sesame: 2 sources, in 4 combinations
 Swabs: 1 positive and 1 negative, at 2 of 3 points
 
+POSITIVE SWABS
+  mixer  1 positive
+
 SOURCES
   The chance that each is present. Several can be, so these needn't add to 100%.
 
