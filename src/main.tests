@@ -310,6 +310,16 @@ test "a route is refused if its source is commented out" with scenarios {
   })
 }
 
+test "a result that begins with a point's number is refused, and not skipped" with scenarios {
+  model_text = mixer_and_wrapper.replace("mixer", "mixer #3") + "  reaches mixer #3: 80%"
+  with_model(model_text, () => {
+    write_file("results", "wrapper: negative\n#3 mixer: positive\n")
+    expect run_command("model results") == refused(
+      "results:2: no point's name begins with #; a space after the # makes this a comment"
+    )
+  })
+}
+
 test "a report that can't be written is an error" with scenarios {
   with_model(two_sources, () => {
     process = start_command("model")
