@@ -187,6 +187,7 @@ test "a comment that isn't a whole source line leaves the routes below it alone"
     "# sources of dust: 10%",
     "# Source gloves: 10%",
     "# old source gloves: 10%",
+    "#2 in the audit",
     "reaches belt: 5%  # source audit: 6%",
   )
   points = "point oven: rapid strip\npoint belt: rapid strip"

@@ -84,3 +84,24 @@ test "whatever a point is called, a result for it is counted there" (name: Name,
   expect parse("{each(spelled(name), typed)}: positive", parsed.points)
     == [Swab { point: 1, reading: :positive }]
 }
+
+test "a line that begins with # and a number is refused, whatever else it has" (
+  number: u16,
+  rest: Name,
+) {
+  indent = each("", " \t", "\u{a0}", "\u{feff}")
+  numbered = "{each("{number}", "\u{ff13}")}{spelled(rest)}{each("", " mixer: positive")}"
+  points = two_points()
+  expect parse("oven: negative\n{indent}#{numbered}", points) fails Mistake {
+    line_number: some(2),
+    ..,
+  }
+
+  // Anything between the two, such as the space that the refusal suggests, makes it a comment.
+  expect parse("oven: negative\n{indent}#{each(" ", "\t", "#", "mixer")}{numbered}", points)
+    == [Swab { point: 1, reading: :negative }]
+}
+
+test "a # and a number is still a comment after a result" {
+  expect parse("#\noven: negative #2 of the day", two_points()).size == 1
+}
