@@ -1,8 +1,6 @@
 # Notes
 
 ## Open questions about the spec
-- **Should a comment that reads like an entry be refused?** Today it's a comment. So the result
-  `#3 mixer: positive` is skipped, which changes the odds with no warning.
 - **Should `--top` cut through a tie?** It does, so an explanation that ties for first can be among
   the "other explanations", with no sign of that. The list could run on to the end of the tie.
 - **Should a bare `1` be refused?** It's read as 100%, though its writer may have meant 1%. A prior
@@ -38,6 +36,8 @@
 - Only a comment on a line of its own counts as a commented-out source, and a refusal names the
   nearest one. So an old `source` line can be kept as a comment above the new one, but not between
   that and its routes.
+- In the results, a # directly before a digit of any script is refused, even if the line is indented
+  or has no colon. In a model, or after a result, it begins a comment as usual.
 - A bare number is a chance from 0 to 1, so `1` is 100% and `20` is refused.
 - A model needs at least one point and one source. Nothing in it may be declared twice.
 - A point has one test. Two identical result lines are two swabs.

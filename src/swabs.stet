@@ -1,5 +1,6 @@
 // Swab results. They're counted up for each point, which is where their order is forgotten.
-import ./entries
+import unicode
+import ./entries { Comment, Mistake }
 import ./model { Point, find_point }
 
 pub type Reading = positive | negative
@@ -23,6 +24,7 @@ pub fn parse(text: Str, points: [Point]) -> List<Swab> {
 
   var swabs = List<Swab>()
   for line in entries.parse(text) {
+    if line is :comment(comment) { refuse_if_numbered(comment) }
     :entry(entry) = line else continue
     point = find_point(points, entry.subject)
       else fail entry.mistake("the model has no point named \"{entry.subject}\"")
@@ -34,6 +36,16 @@ pub fn parse(text: Str, points: [Point]) -> List<Swab> {
   }
 
   swabs
+}
+
+// A line such as "#3 mixer: positive" is likelier to be a result than a comment.
+fn refuse_if_numbered(comment: Comment) {
+  if comment.text.chars.first() is some(first) and unicode.is_digit(first) {
+    fail Mistake {
+      line_number: comment.line_number,
+      message: "no point's name begins with #; a space after the # makes this a comment",
+    }
+  }
 }
 
 pub fn tally(swabs: [Swab], point: Size) -> Tally {

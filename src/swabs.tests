@@ -1,4 +1,3 @@
-import ./entries { Mistake }
 import ./model_file
 import ./typos
 
