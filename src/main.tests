@@ -320,6 +320,31 @@ test "a result that begins with a point's number is refused, and not skipped" wi
   })
 }
 
+test "a bare 1 is refused, since it may have lost its %" with scenarios {
+  with_model(mixer_and_wrapper + "  reaches mixer: 80%\n  reaches wrapper: 1", () => {
+    expect run_on("wrapper: negative")
+      == refused(`model:7: "1" could mean 1% or 100%, so write one of those`)
+  })
+}
+
+const expected_still_accepted: Str = embed "../test/still_accepted.out"
+
+test "comments and chances that only resemble those slips are accepted" with scenarios {
+  model_text = mixer_and_wrapper + """
+      # source of this figure: the audit
+      reaches mixer: 1.0
+      reaches wrapper: 0
+    # source gloves: 10%
+    #   reaches wrapper: 90%
+    source trays: 20%
+      reaches wrapper: 1/1
+    """
+  with_model(model_text, () => {
+    write_file("results", "#mixer: positive\n# 3 mixer: positive\nmixer: negative\n")
+    expect run_command("model results --brief") == CommandResult { stdout: expected_still_accepted }
+  })
+}
+
 test "a report that can't be written is an error" with scenarios {
   with_model(two_sources, () => {
     process = start_command("model")
