@@ -67,6 +67,30 @@ test "a mistyped line is refused" {
   expect refusal("allergen:") == "1: expected the allergen's name"
 }
 
+test "wherever a whole percentage loses its %, it's refused or still means the same" {
+  // The * stands for the chance.
+  line = each(
+    "source gloves: *",
+    "reaches oven:*  # a guess",
+    "test lab: false positive * , false negative 5%\npoint belt: lab",
+    "test lab: false positive 5%, false negative *\npoint belt: lab",
+  )
+  text = "{small_model}\npoint oven: rapid strip\n{line}"
+  zeros = "0".repeat(each(0, 1, 30))
+  for number in 0..=100 {
+    meant = parse(text.replace("*", "{zeros}{number}%"))
+    parsed = parse(text.replace("*", "{zeros}{number}")) catch mistake {
+      expect number > 0 and mistake.line_number == some(7)
+      expect mistake.message.contains("1% or 100%") == (number == 1)
+      continue
+    }
+
+    expect parsed == meant
+  }
+
+  expect parse(text.replace("*", each("1.0", "1.", "1/1"))) == parse(text.replace("*", "100%"))
+}
+
 test "a test's name has no #, or a point that asked for kit #2 would get kit" {
   expect refusal_of_sixth_line("test kit #2: false positive 0, false negative 0")
     .starts_with("6: a test's name can't contain #")
