@@ -3,8 +3,9 @@
 ## Open questions about the spec
 - **Should `--top` cut through a tie?** It does, so an explanation that ties for first can be among
   the "other explanations", with no sign of that. The list could run on to the end of the tie.
-- **Should a bare `1` be refused?** It's read as 100%, though its writer may have meant 1%. A prior
-  shows that in the report, but a route doesn't.
+- **Is `# source gloves: 1` a commented-out source?** A bare `1` is refused, so strictly its chance
+  isn't valid. We still count it, and refuse a route below it, since rule 8 would otherwise be
+  broken by a line that is a source's whether it meant 1% or 100%.
 
 ## Rules that must always hold
 1. A source's odds are exact, and count every combination that it's in, alone or with others.
@@ -38,7 +39,7 @@
   that and its routes.
 - In the results, a # directly before a digit of any script is refused, even if the line is indented
   or has no colon. In a model, or after a result, it begins a comment as usual.
-- A bare number is a chance from 0 to 1, so `1` is 100% and `20` is refused.
+- A bare number is a chance from 0 to 1, so `20` is refused. `01` is refused as `1` is.
 - A model needs at least one point and one source. Nothing in it may be declared twice.
 - A point has one test. Two identical result lines are two swabs.
 - Sources or explanations that tie exactly share a rank. Tied sources and points stay in the model's

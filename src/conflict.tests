@@ -11,7 +11,7 @@ test "two results that are each possible can conflict" {
     point scale: lab
     source tahini: 1/2
       reaches mixer: 1/2
-      reaches scale: 1
+      reaches scale: 100%
     """)
   results = swabs.parse("scale: negative\noffice: negative\nmixer: positive", parsed.points)
   conflict = narrow(parsed.sources, evidence.gather(parsed.points, results))

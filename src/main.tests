@@ -12,10 +12,10 @@ const two_sources = """
   point packer: strip
   point office: perfect
   source gloves: 1/4
-    reaches mixer: 1
-    reaches packer: 1
+    reaches mixer: 100%
+    reaches packer: 100%
   source tahini: 1/2
-    reaches mixer: 1
+    reaches mixer: 100%
   """
 
 fn with_model(model_text: Str, scene: fn()) {
@@ -211,7 +211,7 @@ test "a test that's no better than guessing is pointed out" with scenarios {
 }
 
 test "a poor test is named once, however many points use it" with scenarios {
-  with_model(two_sources.replace("false negative 0", "false negative 1"), () => {
+  with_model(two_sources.replace("false negative 0", "false negative 1.0"), () => {
     expect run_command("model").stdout.contains("CHECK THE ERROR RATES OF: perfect\n")
   })
 }

@@ -45,6 +45,7 @@ fn Draft.add(edit self, entry: Entry) {
   }
 }
 
+// A bare 1 counts as a chance here, since the line is a source's whichever chance it meant.
 fn Draft.note(edit self, comment: Comment) {
   entry = comment.uncommented() else return
   if entry.subject.cut(' ') is ("source", some(name)) and Chance.parse(entry.value) is not none {
@@ -129,6 +130,11 @@ fn Draft.add_route(edit self, point_name: Str, entry: Entry) {
 }
 
 fn parse_chance(text: Str, entry: Entry) -> Chance {
+  // This is the one whole percentage that would be another valid chance if its % was forgotten.
+  if text.parse_digits(10) is some(1) {
+    fail entry.mistake("\"{text}\" could mean 1% or 100%, so write one of those")
+  }
+
   Chance.parse(text)
     else fail entry.mistake("\"{text}\" isn't a chance from 0 to 1, such as 20%, 0.2 or 1/5")
 }

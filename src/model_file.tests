@@ -201,6 +201,11 @@ test "whichever lines are commented out, a route is its own source's or is refus
   }
 }
 
+test "a source with a bare 1 can't give its routes away by being commented out" {
+  expect refusal_of_sixth_line("point oven: rapid strip\n# source gloves: 1\nreaches oven: 5%")
+    .starts_with(`8: the source "gloves" is commented out`)
+}
+
 test "a comment that isn't a whole source line leaves the routes below it alone" {
   comment = each(
     "# source of this figure: the audit",

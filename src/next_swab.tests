@@ -12,10 +12,10 @@ const plant = """
   point mixer: lab
   point scale: lab
   source tahini: 1/2
-    reaches mixer: 1
-    reaches scale: 1
+    reaches mixer: 100%
+    reaches scale: 100%
   source gloves: 1/4
-    reaches packer: 1
+    reaches packer: 100%
   """
 
 fn candidates(results: Str, model_text: Str = plant) -> List<Text> {

@@ -11,10 +11,10 @@ const two_sources = """
   point packer: strip
   point office: perfect
   source tahini: 1/2
-    reaches mixer: 1
+    reaches mixer: 100%
   source gloves: 1/4
-    reaches mixer: 1
-    reaches packer: 1
+    reaches mixer: 100%
+    reaches packer: 100%
   """
 
 fn fractions(results: Str, model_text: Str = two_sources) -> Text {
