@@ -89,6 +89,26 @@ test "explanations past --top are added up in one row" with scenarios {
   })
 }
 
+const expected_tied_hoppers: Str = embed "../test/tied_hoppers.out"
+
+test "that row says how many of them tie with the last one listed" with scenarios {
+  model_text = """
+    allergen: sesame
+    test strip: false positive 1%, false negative 5%
+    point mixer: strip
+    source left hopper: 10%
+      reaches mixer: 90%
+    source middle hopper: 10%
+      reaches mixer: 90%
+    source right hopper: 10%
+      reaches mixer: 90%
+    """
+  with_model(model_text, () => {
+    expect run_command("model - --top 2", input: "mixer: positive\n")
+      == CommandResult { stdout: expected_tied_hoppers }
+  })
+}
+
 test "a positive that's put down to a false alarm comes with a warning" with scenarios {
   with_model(two_sources, () => {
     expect run_on("mixer: negative\npacker: positive").stdout.contains("false alarm")
