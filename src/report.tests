@@ -1,7 +1,7 @@
 // These tests read the tables back from the report's text, and compare them with the slow model's.
 import random
 import ./model_file
-import ./plant { Case, Plant, Taken, chance_of, doubt }
+import ./plant { Case, Plant, Suspect, Taken, chance_of, doubt }
 import ./ratio { Ratio }
 
 fn report_on(plant: Plant, top: RowCount) -> Report {
@@ -61,7 +61,15 @@ fn check_explanations(text: Str, plant: Plant, joint: [Case], top: Int) {
   if order.size > top {
     rest = ratio.total(order[top..].map(at => chances[at]))
     noun = if order.size == top + 1 { "explanation" } else { "explanations" }
-    rows.push("{rest.percent()} | ({(order.size - top).with_commas()} other {noun})")
+    last = chances[order[top - 1]]
+    tied = order[top..].count(at => chances[at] == last)
+    tie = if tied == 0 {
+      ""
+    } else {
+      ", {tied.with_commas()} tied with rank {rank_of(last, chances)}"
+    }
+
+    rows.push("{rest.percent()} | ({(order.size - top).with_commas()} other {noun}{tie})")
   }
 
   // No positive is written off in silence, where the first explanation can't have caused it.
@@ -264,4 +272,17 @@ test "and the report on a dozen sources, whether or not its results are possible
   plant = Plant.random(u64(seed), 12, 4)
   expect swabbed_points(plant).size == 4
   expect check_report(plant, 20) == is_possible
+}
+
+test "a tie is reported wherever --top cuts it" {
+  // Five twins tie in groups of 1, 5, 10, 10, 5 and 1, which are met in no order of likelihood.
+  twin = Suspect { prior: Ratio(each(1, 2, 3), 4), reach: [Ratio(1, 2)] }
+  plant = Plant { ..Plant.random(0, 0, 1), sources: List.filled(5, twin), taken: [] }
+  expect check_report(plant, each(1..=33))
+}
+
+test "the count of a large tie has commas" {
+  twin = Suspect { prior: Ratio(1, 2), reach: [Ratio(0, 1)] }
+  plant = Plant { ..Plant.random(0, 0, 1), sources: List.filled(10, twin), taken: [] }
+  expect report_on(plant, 2).text.contains("(1,022 other explanations, 1,022 tied with rank 1)\n")
 }
