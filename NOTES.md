@@ -1,8 +1,6 @@
 # Notes
 
 ## Open questions about the spec
-- **Should `--top` cut through a tie?** It does, so an explanation that ties for first can be among
-  the "other explanations", with no sign of that. The list could run on to the end of the tie.
 - **Is `# source gloves: 1` a commented-out source?** A bare `1` is refused, so strictly its chance
   isn't valid. We still count it, and refuse a route below it, since rule 8 would otherwise be
   broken by a line that is a source's whether it meant 1% or 100%.
@@ -17,6 +15,7 @@
 7. A line that I mistyped is refused, and never skipped or guessed at.
 8. Commenting out a source never gives its routes to another source.
 9. Every point that read positive is named in the report.
+10. If an explanation that isn't listed ties with one that is, the report says so.
 
 ## Other rules that a user would notice
 - Two swabs of one point see the same residue, and only the test's errors differ between them. If

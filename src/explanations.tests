@@ -17,6 +17,8 @@ test "the ranking matches the slow model" (world: World, limit: Limit) {
   expect ranking.best.map(one => (Int(one.present), one.chance.fraction()))
     == shown.map(present => (present, fraction(joint[present], joint.sum())))
   expect ranking.others == left_out.size
+  expect ranking.others_tied
+    == left_out.count(present => joint[present] == joint[shown[shown.size - 1]])
   expect ranking.chance_of_others.fraction()
     == fraction(left_out.sum(present => joint[present]), joint.sum())
 }

@@ -84,7 +84,9 @@ test "sources that tie share a rank" with scenarios {
 
 test "explanations past --top are added up in one row" with scenarios {
   with_model(two_sources, () => {
-    expect run_command("model --top 1").stdout.contains("62.50%  (3 other explanations)")
+    expect run_command("model --top 1").stdout
+      .contains("62.50%  (3 other explanations, 1 tied with rank 1)")
+    expect run_command("model --top 2").stdout.contains("25.00%  (2 other explanations)")
     expect run_command("model --top 0").exit_code == 2
   })
 }
@@ -196,7 +198,7 @@ test "thousands of negatives all count, and still rule nothing out" with scenari
 
 test "five explanations are listed unless --top says otherwise" with scenarios {
   with_model(two_sources + "\nsource rework: 0.5", () => {
-    expect run_command("model").stdout.contains("(3 other explanations)")
+    expect run_command("model").stdout.contains("(3 other explanations, 3 tied with rank 5)")
   })
 }
 

@@ -175,7 +175,11 @@ fn explanation_section(model: Model, findings: [Finding], ranking: Ranking) -> T
   }
 
   if ranking.others > 0 {
-    others = ranking.others.with_noun("other explanation", "other explanations")
+    var others = ranking.others.with_noun("other explanation", "other explanations")
+    if ranking.others_tied > 0 {
+      others += ", {ranking.others_tied.with_commas()} tied with rank {ranks[ranks.size - 1]}"
+    }
+
     rows.push(["", ranking.chance_of_others.percent(), "({others})"])
   }
 
