@@ -202,6 +202,27 @@ test "five explanations are listed unless --top says otherwise" with scenarios {
   })
 }
 
+const thirteen_sources: Str = embed "../test/thirteen_sources.model"
+const expected_thirteen_sources: Str = embed "../test/thirteen_sources.out"
+
+test "every source has a row, and the other tables have as many as --top asks for" with scenarios {
+  set_time_limit(120s)
+  results = """
+    p1: negative
+    p2: positive
+    p3: negative
+    p4: negative
+    p5: positive
+    p6: negative
+    p7: positive
+    p8: negative
+    """
+  with_model(thirteen_sources, () => {
+    expect run_command("model - --top 8 --brief", input: results)
+      == CommandResult { stdout: expected_thirteen_sources }
+  })
+}
+
 test "a result that moves nothing says so" with scenarios {
   with_model(two_sources, () => {
     expect run_on("office: negative").stdout.contains("office  1 negative  (none moved)\n")

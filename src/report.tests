@@ -1,7 +1,7 @@
 // These tests read the tables back from the report's text, and compare them with the slow model's.
 import random
 import ./model_file
-import ./plant { Case, Plant, Suspect, Taken, chance_of, doubt }
+import ./plant { Case, Plant, Spot, Suspect, Taken, chance_of, doubt }
 import ./ratio { Ratio }
 
 fn report_on(plant: Plant, top: RowCount) -> Report {
@@ -285,4 +285,17 @@ test "the count of a large tie has commas" {
   twin = Suspect { prior: Ratio(1, 2), reach: [Ratio(0, 1)] }
   plant = Plant { ..Plant.random(0, 0, 1), sources: List.filled(10, twin), taken: [] }
   expect report_on(plant, 2).text.contains("(1,022 other explanations, 1,022 tied with rank 1)\n")
+}
+
+test "the tables of a plant with many points are as long as --top allows" {
+  set_time_limit(120s)
+  spot = Spot { false_positive: Ratio(1, 10), false_negative: Ratio(1, 5) }
+  suspect = Suspect { prior: Ratio(1, 3), reach: List.filled_by(40, at => Ratio(at + 1, 50)) }
+  plant = Plant {
+    sources: [suspect],
+    points: List.filled(40, spot),
+    taken: List.filled_by(40, point => Taken { point, is_positive: point % 2 == 0 }),
+  }
+
+  expect check_report(plant, each(7, 39, 40, 41))
 }
