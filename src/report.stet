@@ -82,6 +82,13 @@ fn summary(model: Model, findings: [Finding]) -> Text {
 }
 
 fn positive_section(findings: [Finding]) -> Text {
+  claim every finding in findings {
+    finding.tally.positives == 0 or any columns(cells, _) returned laid_out {
+      result.ends_with(laid_out)
+        and any row in cells { row.size == 2 and row[0] == finding.point.name }
+    }
+  }
+
   positives = findings.filter(finding => finding.tally.positives > 0)
   if positives.is_empty() { return "" }
   heading("POSITIVE SWABS") + results_table(positives)
@@ -135,6 +142,12 @@ fn analysis(model: Model, every_point: [Finding], found: Odds, detail: Detail) -
 }
 
 fn source_section(model: Model, found: Odds) -> Text {
+  claim any columns(cells, _) returned laid_out {
+    result.ends_with(laid_out)
+      and cells.size == 1 + found.of_source.size
+      and any source_rows returned made { cells[1..] == made }
+  }
+
   var rows: List<List<Text>> = [["Rank", "Source", "Before", "Now"]]
   rows.append(source_rows(model.sources, found))
   heading("SOURCES")
@@ -212,6 +225,11 @@ fn results_table(findings: [Finding]) -> Text {
 fn influence_section(model: Model, findings: [Finding], found: Odds, top: RowCount) -> Text {
   proved require found.follows_from(model.sources, findings)
 
+  claim any columns(cells, _) returned laid_out {
+    result.ends_with(laid_out)
+      and (model.sources.is_empty() or cells.size == 1 + min(top, findings.size))
+  }
+
   var rows: List<List<Text>> = [["Point", "Results", "Source", "If first", "If last"]]
   for one in influence.rank(model.sources, findings, found).first_items(top) {
     finding = findings[one.finding]
@@ -238,6 +256,12 @@ fn arrow(move: Move) -> Text { "{move.before.percent()} -> {move.after.percent()
 
 fn next_swab_section(model: Model, every_point: [Finding], found: Odds, top: RowCount) -> Text {
   proved require found.follows_from(model.sources, evidence.tested_only(every_point))
+
+  claim any next_swab.rank returned ranked {
+    ranked.is_empty() or any columns(cells, _) returned laid_out {
+      result.ends_with(laid_out) and cells.size == 1 + min(top, ranked.size)
+    }
+  }
 
   candidates = next_swab.rank(model.sources, every_point, found)
   best = candidates.first() else return heading("NEXT SWAB: no recommendation")
