@@ -36,6 +36,14 @@ pub fn write(model: Model, every_point: [Finding], detail: Detail) -> Report {
 
   claim if result.is_impossible { analysis never called }
 
+  // Nothing is cut on its way to a table.
+  claim any positive_section(tested) returned _ { tested == evidence.tested_only(every_point) }
+  claim before influence_section(_, tested, _, top) {
+    tested == evidence.tested_only(every_point) and top == detail.top
+  }
+
+  claim before next_swab_section(_, points, _, top) { points == every_point and top == detail.top }
+
   findings = evidence.tested_only(every_point)
   weighed = odds.weigh(model.sources, findings)
   body = if weighed is some(found) {
