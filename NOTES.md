@@ -1,25 +1,32 @@
 # Notes
 
 ## Open questions about the spec
-- **Is `# source gloves: 1` a commented-out source?** A bare `1` is refused, so strictly its chance
-  isn't valid. We still count it, and refuse a route below it, since rule 8 would otherwise be
-  broken by a line that is a source's whether it meant 1% or 100%.
+None.
 
 ## Rules that must always hold
 1. A source's odds are exact, and count every combination that it's in, alone or with others.
-2. The order in which I enter results never changes the report.
+2. The order in which I enter results never changes the report, even with rounds mixed.
 3. A negative swab counts as evidence. A point that nobody swabbed counts as none.
 4. Nothing is shown as ruled out, or as certain, unless it exactly is.
 5. The report never tells me that a product is safe.
 6. Results that can't happen under my model are flagged, and nothing is ranked.
 7. A line that I mistyped is refused, and never skipped or guessed at.
-8. Commenting out a source never gives its routes to another source.
+8. Commenting out a source never gives its routes, or its `off` lines, to another source.
 9. Every point that read positive is named in the report.
 10. If an explanation that isn't listed ties with one that is, the report says so.
+11. Swabs from different rounds never count as repeats of each other.
+12. A source that was off in every swabbed round keeps exactly its prior chance.
 
 ## Other rules that a user would notice
-- Two swabs of one point see the same residue, and only the test's errors differ between them. If
-  the line was cleaned and run again in between, the later swab needs a point of its own.
+- Two swabs of one point in one round see the same residue, and only the test's errors differ
+  between them. A model with no rounds is one run.
+- With rounds, each point's results are weighed and shown round by round, in the positives, the
+  moves, the false-alarm warning and the impossible set. The model's order is by point, then by round.
+- The report's second line counts every swab, and each point once, in however many rounds.
+- A round is swabbed if it has a positive or a negative. An `untested` line doesn't make it so, but
+  any round that the line names has to be declared.
+- ROUNDS comes before the warning about error rates.
+- No two `off` lines of a source may cover the same round.
 - For "moved the odds most", a point's results are weighed as if they had come first and as if they
   had come last, and the largest move in any source counts.
 - The "most informative" swab is the one that's expected to say the most about which combination of
@@ -30,12 +37,15 @@
 - Names match whatever their case, and any run of spaces, even no-break ones, counts as one space.
   So does a byte-order mark. Other invisible characters, such as a zero-width space, count as
   nothing in a name, but letters that only look alike, such as Latin and Cyrillic a, differ.
-- Names can't have a colon, a point's can't begin with #, and a test's can't contain one. Keywords
-  such as `source` are in lower case.
+- Only a round's name can have a colon. A point's can't begin with #, and a test's or a round's
+  can't contain one: `round: run #2` declares `run`. A round whose name is all invisible is unnamed.
+- A model's keywords, such as `source`, are in lower case. A result's words, such as `positive` and
+  `in`, may be in any case.
 - A # begins a comment at the start of a line, or after the colon.
 - Only a comment on a line of its own counts as a commented-out source, and a refusal names the
   nearest one. So an old `source` line can be kept as a comment above the new one, but not between
-  that and its routes.
+  that and its routes or `off` lines.
+- `# source gloves: 1` is a commented-out source, although a bare `1` is refused as a chance.
 - In the results, a # directly before a digit of any script is refused, even if the line is indented
   or has no colon. In a model, or after a result, it begins a comment as usual.
 - A bare number is a chance from 0 to 1, so `20` is refused. `01` is refused as `1` is.
@@ -46,11 +56,12 @@
 - An explanation that's impossible isn't listed or counted.
 - A chance that would round to 0% or 100%, and isn't exactly that, is shown as <0.01% or >99.99%.
 - A point that was already swabbed may be recommended again. A swab worth less than half a billionth
-  of a bit is never recommended, so there may be no recommendation.
+  of a bit is never recommended, so there may be no recommendation. With rounds, that speaks only
+  of the last round declared.
 - For impossible results, the report names one set of points whose results can't all be true, and
   from which no point can be dropped. There may be others.
 - The report warns if a test in use has error rates that add up to 100% or more.
 - It also warns of each point that read positive although no source in the first explanation can
-  reach it, and lists them all, whatever `--top` is.
+  reach it, and lists them all, whatever `--top` is. A source that's off reaches nothing.
 - More than 16 sources bring a notice on standard error, since the run may be long. More than 62 are
   refused, since their combinations can't be numbered.
