@@ -35,7 +35,11 @@ pub data Route { source: SourceIndex, reach: Chance }
 // A source that has no route to a point never reaches it.
 pub data Point { name: Text, test: Test, routes: List<Route> }
 
-pub data Model { allergen: Text, sources: Sources, points: List<Point> }
+// One run of the line, after a full clean.
+pub data Round { name: Text }
+
+// The rounds are in time order, and there may be none.
+pub data Model { allergen: Text, sources: Sources, points: List<Point>, rounds: List<Round> }
 
 // A name as it's compared: without its case, or any invisible characters that were pasted with it.
 // Those stay in the name that's printed, since some scripts need them.
@@ -49,4 +53,9 @@ pub fn is_same_name(a: Str, b: Str) -> Bool { name_key(a) == name_key(b) }
 pub fn find_point(points: [Point], name: Str) -> Size? {
   key = name_key(name)
   points.find_where(point => name_key(point.name) == key)
+}
+
+pub fn find_round(rounds: [Round], name: Str) -> Size? {
+  key = name_key(name)
+  rounds.find_where(round => name_key(round.name) == key)
 }

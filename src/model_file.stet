@@ -2,13 +2,16 @@
 import ./chance { Chance }
 import ./combination { SourceIndex, max_sources }
 import ./entries { Comment, Entry, Mistake }
-import ./model { Model, Point, Route, Source, Sources, Test, find_point, is_same_name, name_key }
+import ./model {
+  Model, Point, Round, Route, Source, Sources, Test, find_point, find_round, is_same_name, name_key,
+}
 
 // What the lines so far have declared.
 type Draft {
   allergen: Text? = none,
   tests: List<Test> = [],
   points: List<Point> = [],
+  rounds: List<Round> = [],
   sources: Sources = [],
   commented_source: Text? = none,  // the name on the latest source line, if that's commented out
 }
@@ -25,7 +28,7 @@ pub fn parse(text: Str) -> Model {
   allergen = draft.allergen else fail missing("allergen")
   if draft.points.is_empty() { fail missing("point") }
   if draft.sources.is_empty() { fail missing("source") }
-  Model { allergen, sources: draft.sources, points: draft.points }
+  Model { allergen, sources: draft.sources, points: draft.points, rounds: draft.rounds }
 }
 
 fn missing(keyword: Str) -> Mistake {
@@ -35,12 +38,14 @@ fn missing(keyword: Str) -> Mistake {
 fn Draft.add(edit self, entry: Entry) {
   match entry.subject.cut(' ') {
     ("allergen", none) => @set_allergen(entry)
+    ("round", none) => @add_round(entry)
     ("test", some(name)) => @add_test(name, entry)
     ("point", some(name)) => @add_point(name, entry)
     ("source", some(name)) => @add_source(name, entry)
     ("reaches", some(name)) => @add_route(name, entry)
     else => fail entry.mistake(
-      "expected \"allergen:\", \"test NAME:\", \"point NAME:\", \"source NAME:\" or \"reaches POINT:\""
+      "expected \"allergen:\", \"test NAME:\", \"point NAME:\", \"source NAME:\", "
+        + "\"reaches POINT:\" or \"round:\""
     )
   }
 }
@@ -57,6 +62,20 @@ fn Draft.set_allergen(edit self, entry: Entry) {
   if @allergen is not none { fail entry.mistake("the allergen is already named") }
   if entry.value.is_empty() { fail entry.mistake("expected the allergen's name") }
   @allergen = entry.value
+}
+
+fn Draft.add_round(edit self, entry: Entry) {
+  name = round_name(entry)
+  if find_round(@rounds, name) is not none {
+    fail entry.mistake("there's already a round named \"{name}\"")
+  }
+
+  @rounds.push(Round { name })
+}
+
+fn round_name(entry: Entry) -> Text {
+  if name_key(entry.value).is_empty() { fail entry.mistake("expected the round's name") }
+  entry.value
 }
 
 fn Draft.add_test(edit self, name: Str, entry: Entry) {

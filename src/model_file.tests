@@ -224,6 +224,22 @@ test "a comment that isn't a whole source line leaves the routes below it alone"
   expect parsed.points[1].routes.map(route => Int(route.source)) == [0]
 }
 
+test "rounds are kept in order wherever they're declared, and may have a colon" {
+  parsed = parse("round: Tuesday  06:00 # wet clean\n{small_model}\nround:Monday")
+  expect parsed.rounds.map(round => round.name) == ["Tuesday 06:00", "Monday"]
+  expect parse(small_model).rounds.is_empty()
+}
+
+test "a round needs a name of its own" {
+  expect refusal_of_sixth_line("round:{each("", " #2", " \u{200b}", "\u{ad} \u{200b}")}")
+    == "6: expected the round's name"
+  expect refusal_of_sixth_line(
+    "round: Mon 06:00\nround: {each("MON  06:00", "Mon\u{ad} 06:00 #2")}"
+  ).starts_with("7: there's already a round named")
+  expect refusal_of_sixth_line(each("round Mon 06:00", "Round: Monday"))
+    .starts_with(`6: expected "allergen:"`)
+}
+
 test "a damaged model is read or refused, and never crashes" (position: u16, new_byte: u8?) {
   var damaged = copy small_model.bytes
   index = Int(position) % damaged.size
