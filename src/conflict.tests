@@ -13,13 +13,13 @@ test "two results that are each possible can conflict" {
       reaches mixer: 1/2
       reaches scale: 100%
     """)
-  results = swabs.parse("scale: negative\noffice: negative\nmixer: positive", parsed.points)
-  conflict = narrow(parsed.sources, evidence.gather(parsed.points, results))
+  results = swabs.parse("scale: negative\noffice: negative\nmixer: positive", parsed)
+  conflict = narrow(parsed.sources, evidence.gather(parsed, results))
   expect conflict.map(finding => finding.point.name) == ["mixer", "scale"]
 }
 
 fn is_impossible_at(world: World, names: [Text]) -> Bool {
-  world.joint(world.taken.filter(swab => names.has("p{swab.point}"))).sum() == 0
+  world.joint(world.taken.filter(swab => names.has(world.label(swab)))).sum() == 0
 }
 
 test "in the slow model, a conflict is impossible and needs each of its points" (world: World) {

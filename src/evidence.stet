@@ -5,11 +5,13 @@
 // out.
 import big { Nat, power }
 import ./combination { Combination, includes }
-import ./model { Point, Route, Test }
+import ./model { Model, Point, Route, Site, Test }
 import ./swabs { Reading, Swab, Tally }
 
-// A point with its results, and their likelihood if some source reached it and if none did.
+// A point as it is in one round, with its results there, and their likelihood if some source
+// reached it and if none did.
 pub type Finding {
+  pub readonly site: Site,
   pub readonly point: Point,
   pub readonly tally: Tally,
   if_reached: Nat,
@@ -63,8 +65,8 @@ pub spec fn fit(point: Point, tally: Tally, present: Combination) -> Int {
     + clean * fit_if_clean(point.test, tally)
 }
 
-pub fn Finding.new(point: Point, tally: Tally) -> Finding {
-  claim result.point == point and result.tally == tally
+pub fn Finding.new(site: Site, point: Point, tally: Tally) -> Finding {
+  claim result.site == site and result.point == point and result.tally == tally
 
   false_positive = point.test.false_positive
   false_negative = point.test.false_negative
@@ -75,12 +77,12 @@ pub fn Finding.new(point: Point, tally: Tally) -> Finding {
   if_clean = false_positive.yes.pow(tally.positives)
     .mul(false_positive.no.pow(tally.negatives))
     .mul(false_negative.whole.pow(swab_count))
-  Finding { point, tally, if_reached, if_clean }
+  Finding { site, point, tally, if_reached, if_clean }
 }
 
 // What the finding would be after one more swab.
 pub fn Finding.after(self, reading: Reading) -> Finding {
-  claim result.point == @point
+  claim result.site == @site and result.point == @point
   claim result.tally.positives == @tally.positives + if reading is :positive { 1 } else { 0 }
   claim result.tally.negatives == @tally.negatives + if reading is :negative { 1 } else { 0 }
 
@@ -90,7 +92,7 @@ pub fn Finding.after(self, reading: Reading) -> Finding {
     :negative => tally.negatives += 1
   }
 
-  Finding(@point, tally)
+  Finding(@site, @point, tally)
 }
 
 pub fn Finding.likelihood(self, present: Combination) -> Nat {
@@ -129,21 +131,28 @@ proof fn reaching_takes_a_route(routes: [Route], present: Combination) {
   if not routes.is_empty() { reaching_takes_a_route(routes[..routes.size - 1], present) }
 }
 
-// One finding for each point, in the model's order, whether or not it was swabbed.
-pub fn gather(points: [Point], results: [Swab]) -> List<Finding> {
-  claim result.size == points.size
+// One finding for each site, by point and then by round, whether or not it was swabbed.
+pub fn gather(model: Model, results: [Swab]) -> List<Finding> {
+  claim result.size == model.points.size * model.round_count()
   claim every at, finding in result {
-    finding.point == points[at] and finding.tally == swabs.tally(results, at)
+    model.has(finding.site)
+      and finding.site.point * model.round_count() + finding.site.round == at
+      and finding.point == model.point_at(finding.site)
+      and finding.tally == swabs.tally(results, finding.site)
   }
 
-  List.filled_by(points.size, at => Finding(points[at], swabs.tally(results, at)))
+  rounds = model.round_count()
+  List.filled_by(model.points.size * rounds, at => {
+    site = Site { point: at / rounds, round: at % rounds }
+    Finding(site, model.point_at(site), swabs.tally(results, site))
+  })
 }
 
 // The report is made from the findings alone, so it can't depend on the order either.
-pub proof fn findings_ignore_order(points: [Point], results: [Swab], reordered: [Swab]) {
+pub proof fn findings_ignore_order(model: Model, results: [Swab], reordered: [Swab]) {
   require is_permutation(results, reordered)
 
-  claim gather(points, results) == gather(points, reordered)
+  claim gather(model, results) == gather(model, reordered)
 }
 
 pub fn tested_only(findings: [Finding]) -> List<Finding> {

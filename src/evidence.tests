@@ -11,7 +11,7 @@ fn likelihoods(tally: Tally) -> Text {
     source gloves: 10%
       reaches mixer: 1/4
     """)
-  finding = Finding(model.points[0], tally)
+  finding = Finding(Site { point: 0 }, model.points[0], tally)
   List.filled_by(4, present => finding.likelihood(present).decimal()).join(" ")
 }
 

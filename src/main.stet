@@ -59,9 +59,9 @@ fn run(options: Options) -> u8 {
   // It's made from the model and all of the results that were read, with the options as given.
   claim before report.write(reported, every_point, asked) {
     read_and_parse<Model> returned reported
-      and (any evidence.gather(points, counted) returned gathered {
+      and (any evidence.gather(used, counted) returned gathered {
         gathered == every_point
-          and points == reported.points
+          and used == reported
           and if options.results is none {
             counted.is_empty()
           } else {
@@ -73,7 +73,7 @@ fn run(options: Options) -> u8 {
 
   model = read_and_parse(options.model.path(), options.model.text(), model_file.parse)
   results = if options.results is some(file) {
-    read_and_parse(file.path(), file.text(), text => swabs.parse(text, model.points))
+    read_and_parse(file.path(), file.text(), text => swabs.parse(text, model))
   } else {
     []
   }
@@ -84,7 +84,7 @@ fn run(options: Options) -> u8 {
   }
 
   detail = report.Detail { top: options.top, has_fractions: not options.brief }
-  written = report.write(model, evidence.gather(model.points, results), detail)
+  written = report.write(model, evidence.gather(model, results), detail)
   io.write_stdout(written.text) catch e {
     fail Failure { exit_code: exit_output_lost, message: "the report is incomplete: {e}" }
   }

@@ -1,7 +1,7 @@
 // These tests run the real main on a simulated machine.
 import random
 import server/scenarios { CommandResult, run_command, start_command, write_file }
-import ./small_world { World, results_text }
+import ./small_world { World }
 
 // Either source explains a positive at the mixer, but only the gloves reach the packer.
 const two_sources = """
@@ -269,7 +269,7 @@ test "--brief leaves out the fractions, and nothing else" with scenarios {
 test "the printed fractions match the slow model" (world: World) with scenarios {
   if world.joint(world.taken).sum() == 0 { return }
   with_model(world.model_text(), () => {
-    printed = run_on(results_text(world.taken)).stdout
+    printed = run_on(world.results_text(world.taken)).stdout
     for source, fraction in world.source_fractions(world.taken) {
       expect printed.contains("\n  s{source}  {fraction}\n")
     }
@@ -293,8 +293,8 @@ test "any order of results gives one report, which flags just the impossible" (
   rng.shuffle(edit shuffled)
   is_impossible = world.joint(world.taken).sum() == 0
   with_model(world.model_text(), () => {
-    outcome = run_on(results_text(world.taken))
-    expect run_on(results_text(shuffled)) == outcome
+    outcome = run_on(world.results_text(world.taken))
+    expect run_on(world.results_text(shuffled)) == outcome
     expect outcome.exit_code == if is_impossible { 1 } else { 0 }
     expect outcome.stdout.contains("IMPOSSIBLE") == is_impossible
     expect outcome.stdout.contains("Rank") == not is_impossible

@@ -2,6 +2,7 @@
 //
 // Each source is present or not, independently. A present source reaches a point or doesn't, again
 // independently. A swab then tests whether any source reached its point, and may be wrong.
+// The same sources are present in every round, but they reach the points afresh in each.
 import unicode
 import ./chance { Chance }
 import ./combination { SourceIndex, max_sources }
@@ -40,6 +41,24 @@ pub data Round { name: Text }
 
 // The rounds are in time order, and there may be none.
 pub data Model { allergen: Text, sources: Sources, points: List<Point>, rounds: List<Round> }
+
+// A model that declares no rounds has just the one, with no name.
+pub fn Model.round_count(self) -> Size { max(@rounds.size, 1) }
+
+// A point in a round, by their positions in the model. Only swabs of one site share a truth.
+pub data Site { point: Size, round: Size = 0 }
+
+pub spec fn Model.has(self, site: Site) -> Bool {
+  site.point < @points.size and site.round < max(@rounds.size, 1)
+}
+
+// The point as it is in that round.
+pub fn Model.point_at(self, site: Site) -> Point {
+  point = @points[site.point]
+  if @rounds.is_empty() { return point }
+  round = @rounds[site.round]
+  Point { ..point, name: "{point.name} ({round.name})" }
+}
 
 // A name as it's compared: without its case, or any invisible characters that were pasted with it.
 // Those stay in the name that's printed, since some scripts need them.

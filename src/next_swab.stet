@@ -15,7 +15,7 @@ import ./swabs { Reading }
 // Information is rounded to billionths of a bit, so that noise in the floats can't pass for some.
 pub const nanobits_per_bit = 1_000_000_000
 
-// `point` is a position in the model's points.
+// `point` is a position in the findings given to `rank`.
 pub data Candidate { point: Int, nanobits: Int }
 
 // The findings at a point after one more swab, for each way that it could read.

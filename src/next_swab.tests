@@ -20,7 +20,7 @@ const plant = """
 
 fn candidates(results: Str, model_text: Str = plant) -> List<Text> {
   parsed = model_file.parse(model_text)
-  every_point = evidence.gather(parsed.points, swabs.parse(results, parsed.points))
+  every_point = evidence.gather(parsed, swabs.parse(results, parsed))
   found = odds.weigh(parsed.sources, evidence.tested_only(every_point)) else panic("it's possible")
   rank(parsed.sources, every_point, found)
     .map(one => "{parsed.points[one.point].name} {one.nanobits}")
@@ -52,10 +52,15 @@ fn doubt(joint: [Int]) -> F64 {
   bits
 }
 
+// The next swab is taken in the last round.
 fn with_one_more(world: World, point: Index, is_positive: Bool) -> List<Taken> {
   var taken = copy world.taken[..]
-  taken.push(Taken { point, is_positive })
+  taken.push(Taken { point, day: :tuesday, is_positive })
   taken
+}
+
+fn position_of(world: World, point: Index) -> Int {
+  if world.has_rounds { 2 * point + 1 } else { point }
 }
 
 test "a swab's worth is the doubt that it's expected to remove in the slow model" (world: World) {
@@ -72,7 +77,7 @@ test "a swab's worth is the doubt that it's expected to remove in the slow model
       removed -= F64(then.sum()) / F64(4 * now.sum()) * doubt(then)
     }
 
-    nanobits = ranked.first_where(one => one.point == point)?.nanobits else 0
+    nanobits = ranked.first_where(one => one.point == position_of(world, point))?.nanobits else 0
     expect (F64(nanobits) - removed * 1e9).abs() < 0.501
   }
 }
@@ -88,13 +93,14 @@ test "the outcomes of a swab match the slow model" (world: World, point: Index) 
     }
   }
 
-  found = outcomes(world.model().sources, world.every_point(), point).map(one => {
-    (
-      one.reading is :positive,
-      one.chance.fraction(),
-      one.then.of_source.map(share => share.fraction()),
-    )
-  })
+  found = outcomes(world.model().sources, world.every_point(), position_of(world, point))
+    .map(one => {
+      (
+        one.reading is :positive,
+        one.chance.fraction(),
+        one.then.of_source.map(share => share.fraction()),
+      )
+    })
 
   expect found == expected
 }

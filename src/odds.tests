@@ -19,7 +19,7 @@ const two_sources = """
 
 fn fractions(results: Str, model_text: Str = two_sources) -> Text {
   parsed = model_file.parse(model_text)
-  findings = evidence.gather(parsed.points, swabs.parse(results, parsed.points))
+  findings = evidence.gather(parsed, swabs.parse(results, parsed))
   odds = weigh(parsed.sources, findings) else return "impossible"
   odds.of_source.map(share => share.fraction()).join(" ")
 }
@@ -53,6 +53,15 @@ test "a negative can raise a source that reaches its point, if it counts more ag
 
 test "results that can't happen have no odds" {
   expect fractions(each("office: positive", "mixer: positive\nmixer: negative")) == "impossible"
+}
+
+// Clean twice is 1/4 of the gloves' 1/4, against 3/4. As repeats, it would be 1/2 of that.
+test "swabs from different rounds aren't repeats" {
+  model_text = "round: a\nround: b\n{two_sources}\nreaches office: 1/2"
+  expect fractions("office: negative in a\noffice: negative in a", model_text) == "1/2 1/7"
+  expect fractions("office: negative in a\noffice: negative in b", model_text) == "1/2 1/13"
+  expect fractions("office: positive in a\noffice: negative in a", model_text) == "impossible"
+  expect fractions("office: positive in a\noffice: negative in b", model_text) == "1/2 1/1"
 }
 
 test "the odds match the slow model" (world: World) {

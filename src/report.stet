@@ -27,7 +27,7 @@ pub const caution = """
 
   """
 
-// `every_point` has a finding for each of the model's points.
+// `every_point` has a finding for each of the model's points, in each round.
 pub fn write(model: Model, every_point: [Finding], detail: Detail) -> Report {
   claim result.text.ends_with(caution)
   claim result.is_impossible == every present in 0..(1 << model.sources.size) {
@@ -70,13 +70,13 @@ pub proof fn report_ignores_order(
 ) {
   require is_permutation(results, reordered)
 
-  claim if evidence.gather(model.points, results) returns findings {
-    if evidence.gather(model.points, reordered) returns same {
+  claim if evidence.gather(model, results) returns findings {
+    if evidence.gather(model, reordered) returns same {
       if write(model, findings, detail) returns written { write(model, same, detail) == written }
     }
   }
 
-  evidence.findings_ignore_order(model.points, results, reordered)
+  evidence.findings_ignore_order(model, results, reordered)
 }
 
 fn summary(model: Model, findings: [Finding]) -> Text {
@@ -296,7 +296,7 @@ fn next_swab_section(model: Model, every_point: [Finding], found: Odds, top: Row
     ])
   }
 
-  heading("NEXT SWAB: {model.points[best.point].name}")
+  heading("NEXT SWAB: {every_point[best.point].point.name}")
     + columns(outcome_rows, [:left, :right, :left])
     + "\n"
     + paragraph("""

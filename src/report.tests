@@ -6,8 +6,8 @@ import ./ratio { Ratio }
 
 fn report_on(plant: Plant, top: RowCount) -> Report {
   model = model_file.parse(plant.model_text())
-  results = swabs.parse(plant.results_text(), model.points)
-  write(model, evidence.gather(model.points, results), Detail { top, has_fractions: true })
+  results = swabs.parse(plant.results_text(), model)
+  write(model, evidence.gather(model, results), Detail { top, has_fractions: true })
 }
 
 // The rows of the tables under a heading, with " | " between their cells. Only a table has two

@@ -1,7 +1,8 @@
-// Generated cases of three sources and three points, and a slow model to check them against.
+// Generated cases of three sources, three points and two rounds or none, and a slow model to check
+// them against.
 //
 // The model calls none of the program. It lists every way that the sources and each of their routes
-// could turn out, and multiplies the chances of all that happened, swab by swab.
+// could turn out in each round, and multiplies the chances of all that happened, swab by swab.
 import ./evidence { Finding }
 import ./model { Model }
 import ./model_file
@@ -10,7 +11,8 @@ import ./swabs
 // Every chance is in quarters, so the model is exact in Ints, and 0, 1 and ties are common.
 pub type Quarters = Int where 0 <= it <= 4
 pub type Index = Int where 0 <= it <= 2
-pub data Taken { point: Index, is_positive: Bool }
+pub type Day = monday | tuesday
+pub data Taken { point: Index, day: Day, is_positive: Bool }
 pub type FewSwabs = List<Taken> where it.size <= 6
 
 pub data World {
@@ -18,11 +20,13 @@ pub data World {
   reach: [[Quarters; 3]; 3],  // by source, and then by point
   false_positive: [Quarters; 3],
   false_negative: [Quarters; 3],
+  has_rounds: Bool,  // if not, a swab's day counts for nothing
   taken: FewSwabs,
 }
 
 pub fn World.model_text(self) -> Text {
   var text = "allergen: sesame\n"
+  if @has_rounds { text.add("round: monday\nround: tuesday\n") }
   for point in 0..3 {
     text.add("test t{point}: false positive {@false_positive[point]}/4, ")
     text.add("false negative {@false_negative[point]}/4\npoint p{point}: t{point}\n")
@@ -38,10 +42,19 @@ pub fn World.model_text(self) -> Text {
   text
 }
 
-pub fn results_text(taken: [Taken]) -> Text {
-  taken
-    .map(swab => "p{swab.point}: {if swab.is_positive { "positive" } else { "negative" }}\n")
-    .join("")
+pub fn World.results_text(self, taken: [Taken]) -> Text {
+  var text = ""
+  for swab in taken {
+    text.add("p{swab.point}: {if swab.is_positive { "positive" } else { "negative" }}")
+    text.add(if @has_rounds { " in {swab.day.name}\n" } else { "\n" })
+  }
+
+  text
+}
+
+// What the report calls the place where a swab was taken.
+pub fn World.label(self, swab: Taken) -> Text {
+  if @has_rounds { "p{swab.point} ({swab.day.name})" } else { "p{swab.point}" }
 }
 
 // The world as the program reads it.
@@ -50,8 +63,8 @@ pub fn World.model(self) -> Model { model_file.parse(@model_text()) }
 pub fn World.findings(self) -> List<Finding> { evidence.tested_only(@every_point()) }
 
 pub fn World.every_point(self) -> List<Finding> {
-  points = @model().points
-  evidence.gather(points, swabs.parse(results_text(@taken), points))
+  model = @model()
+  evidence.gather(model, swabs.parse(@results_text(@taken), model))
 }
 
 fn has_bit(bits: Int, position: Int) -> Bool { (bits & (1 << position)) != 0 }
@@ -61,19 +74,32 @@ fn quarters_for(happened: Bool, chance: Int) -> Int {
 }
 
 // For each of the eight combinations, the chance that it's present and gives these swabs, out of
-// 4^(12 + swabs).
+// 4^(3 + 9 * runs + swabs).
 pub fn World.joint(self, taken: [Taken]) -> List<Int> {
   List.filled_by(8, present => {
-    var sum = 0
-    for open_routes in 0..512 { sum += @chance_of_story(present, open_routes, taken) }
-    sum
+    var product = 1
+    for source in 0..3 {
+      product *= quarters_for(has_bit(present, source), @priors[source])
+    }
+
+    if not @has_rounds { return product * @chance_of_run(present, taken) }
+    for day in Day.all {
+      product *= @chance_of_run(present, taken.filter(swab => swab.day == day))
+    }
+
+    product
   })
+}
+
+fn World.chance_of_run(self, present: Int, taken: [Taken]) -> Int {
+  var sum = 0
+  for open_routes in 0..512 { sum += @chance_of_story(present, open_routes, taken) }
+  sum
 }
 
 fn World.chance_of_story(self, present: Int, open_routes: Int, taken: [Taken]) -> Int {
   var product = 1, is_reached = [false; 3]
   for source in 0..3 {
-    product *= quarters_for(has_bit(present, source), @priors[source])
     for point in 0..3 {
       is_open = has_bit(open_routes, 3 * source + point)
       product *= quarters_for(is_open, @reach[source][point])

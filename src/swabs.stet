@@ -1,41 +1,55 @@
-// Swab results. They're counted up for each point, which is where their order is forgotten.
+// Swab results. They're counted up for each site, which is where their order is forgotten.
 import unicode
-import ./entries { Comment, Mistake }
-import ./model { Point, find_point }
+import ./entries { Comment, Entry, Mistake }
+import ./model { Model, Round, Site, find_point, find_round }
 
 pub type Reading = positive | negative
 
-// `point` is a position in the model's points.
-pub data Swab { point: Size, reading: Reading }
+pub data Swab { site: Site, reading: Reading }
 
 pub data Tally { positives: Size = 0, negatives: Size = 0 }
 
-// Reads a results file, which has a line such as "mixer: positive" for each swab.
-pub fn parse(text: Str, points: [Point]) -> List<Swab> {
-  // No entry is skipped unless it says "untested", and each swab is at a point that gets tallied.
+// Reads a results file, which has a line such as "mixer: positive in Monday" for each swab.
+pub fn parse(text: Str, model: Model) -> List<Swab> {
+  // No entry is skipped unless it says "untested", and each swab is at a site that gets tallied.
   claim if succeeds {
-    result.size == entries.parse(text)
-      .count(line => line is :entry(entry) and entry.value.lower_ascii() != "untested")
+    result.size == entries.parse(text).count(
+      line => line is :entry(entry) and entry.value.lower_ascii().cut_text(" in ").0 != "untested"
+    )
   }
 
   claim if succeeds {
-    every swab in result { swab.point < points.size }
+    every swab in result { model.has(swab.site) }
   }
 
   var swabs = List<Swab>()
   for line in entries.parse(text) {
     if line is :comment(comment) { refuse_if_numbered(comment) }
     :entry(entry) = line else continue
-    point = find_point(points, entry.subject)
+    point = find_point(model.points, entry.subject)
       else fail entry.mistake("the model has no point named \"{entry.subject}\"")
-    word = entry.value.lower_ascii()
+    lowered = entry.value.lower_ascii()
+    (word, round_name) = lowered.cut_text(" in ")
+    var round = 0
+    if round_name is some(name) {
+      round = parse_round(entry.value.last_bytes(name.size), entry, model.rounds)
+    }
+
     if word == "untested" { continue }
+    if round_name is none and model.rounds.first() is some(first) {
+      fail entry.mistake("expected a result and its round, such as \"positive in {first.name}\"")
+    }
+
     reading = Reading.from_name(word)
       else fail entry.mistake("expected positive, negative or untested, but got \"{entry.value}\"")
-    swabs.push(Swab { point, reading })
+    swabs.push(Swab { site: Site { point, round }, reading })
   }
 
   swabs
+}
+
+fn parse_round(name: Str, entry: Entry, rounds: [Round]) -> Size {
+  find_round(rounds, name) else fail entry.mistake("the model has no round named \"{name}\"")
 }
 
 // A line such as "#3 mixer: positive" is likelier to be a result than a comment.
@@ -48,23 +62,23 @@ fn refuse_if_numbered(comment: Comment) {
   }
 }
 
-pub fn tally(swabs: [Swab], point: Size) -> Tally {
-  claim result.positives == swabs.count_of(Swab { point, reading: :positive })
-  claim result.negatives == swabs.count_of(Swab { point, reading: :negative })
+pub fn tally(swabs: [Swab], site: Site) -> Tally {
+  claim result.positives == swabs.count_of(Swab { site, reading: :positive })
+  claim result.negatives == swabs.count_of(Swab { site, reading: :negative })
 
   // No swab is dropped, even if it repeats another.
-  claim result.positives + result.negatives == swabs.count(swab => swab.point == point)
+  claim result.positives + result.negatives == swabs.count(swab => swab.site == site)
 
   Tally {
-    positives: swabs.count(swab => swab.point == point and swab.reading is :positive),
-    negatives: swabs.count(swab => swab.point == point and swab.reading is :negative),
+    positives: swabs.count(swab => swab.site == site and swab.reading is :positive),
+    negatives: swabs.count(swab => swab.site == site and swab.reading is :negative),
   }
 }
 
-pub proof fn tally_ignores_order(swabs: [Swab], reordered: [Swab], point: Size) {
+pub proof fn tally_ignores_order(swabs: [Swab], reordered: [Swab], site: Site) {
   require is_permutation(swabs, reordered)
 
-  claim tally(swabs, point) == tally(reordered, point)
+  claim tally(swabs, site) == tally(reordered, site)
 }
 
 pub fn Tally.is_untested(self) -> Bool { @positives == 0 and @negatives == 0 }

@@ -1,21 +1,21 @@
 import ./model_file
 import ./typos
 
-fn two_points() -> List<Point> {
+fn two_points() -> Model {
   model_file.parse("""
     allergen: sesame
     test strip: false positive 2%, false negative 10%
     point mixer: strip
     point oven: strip
     source tahini: 20%
-    """).points
+    """)
 }
 
 test "each line is one swab, and an untested line is none" {
   swabs = parse("oven: negative\nMixer: POSITIVE\noven: untested\noven: negative", two_points())
   expect swabs.size == 3
-  expect tally(swabs, 0) == Tally { positives: 1 }
-  expect tally(swabs, 1) == Tally { negatives: 2 }
+  expect tally(swabs, Site { point: 0 }) == Tally { positives: 1 }
+  expect tally(swabs, Site { point: 1 }) == Tally { negatives: 2 }
 }
 
 test "a mistyped result is refused" {
@@ -32,15 +32,15 @@ test "a mistyped result is refused" {
 
 test "a result with one wrong key is refused, unless it still says the same" {
   line = each("mixer: positive", "oven: negative", "oven: untested")
-  points = two_points()
+  model = two_points()
   for typo in typos.of(line) {
-    swabs = parse("mixer: negative\n{typo}", points) catch mistake {
+    swabs = parse("mixer: negative\n{typo}", model) catch mistake {
       expect mistake.line_number == some(2)
       continue
     }
 
     expect typo.lower_ascii().replace(" ", "").trim_suffix("#") == line.replace(" ", "")
-    expect swabs == parse("mixer: negative\n{line}", points)
+    expect swabs == parse("mixer: negative\n{line}", model)
   }
 }
 
@@ -80,8 +80,8 @@ test "whatever a point is called, a result for it is counted there" (name: Name,
   }
 
   typed = name.map(piece => piece.typed).join("")
-  expect parse("{each(spelled(name), typed)}: positive", parsed.points)
-    == [Swab { point: 1, reading: :positive }]
+  expect parse("{each(spelled(name), typed)}: positive", parsed)
+    == [Swab { site: Site { point: 1 }, reading: :positive }]
 }
 
 test "a line that begins with # and a number is refused, whatever else it has" (
@@ -90,17 +90,66 @@ test "a line that begins with # and a number is refused, whatever else it has" (
 ) {
   indent = each("", " \t", "\u{a0}", "\u{feff}")
   numbered = "{each("{number}", "\u{ff13}")}{spelled(rest)}{each("", " mixer: positive")}"
-  points = two_points()
-  expect parse("oven: negative\n{indent}#{numbered}", points) fails Mistake {
+  model = two_points()
+  expect parse("oven: negative\n{indent}#{numbered}", model) fails Mistake {
     line_number: some(2),
     ..,
   }
 
   // Anything between the two, such as the space that the refusal suggests, makes it a comment.
-  expect parse("oven: negative\n{indent}#{each(" ", "\t", "#", "mixer")}{numbered}", points)
-    == [Swab { point: 1, reading: :negative }]
+  expect parse("oven: negative\n{indent}#{each(" ", "\t", "#", "mixer")}{numbered}", model)
+    == [Swab { site: Site { point: 1 }, reading: :negative }]
 }
 
 test "a # and a number is still a comment after a result" {
   expect parse("#\noven: negative #2 of the day", two_points()).size == 1
+}
+
+fn three_rounds() -> Model {
+  Model { ..two_points(), rounds: ["Mon 06:00", "Mon", "in in"].map(name => Round { name }) }
+}
+
+test "a result is counted in the round that it names, and in no other" {
+  results = """
+    oven: negative in mon
+    oven: Positive  IN  MON\u{a0}06:00 # in Mon
+    oven: untested in Mon
+    mixer: untested
+    oven: negative in M\u{ad}on
+    mixer: positive in in in
+    """
+  expect parse(results, three_rounds()) == [
+    Swab { site: Site { point: 1, round: 1 }, reading: :negative },
+    Swab { site: Site { point: 1, round: 0 }, reading: :positive },
+    Swab { site: Site { point: 1, round: 1 }, reading: :negative },
+    Swab { site: Site { point: 0, round: 2 }, reading: :positive },
+  ]
+}
+
+test "a round has to be declared, even for an untested point or in a model with none" {
+  line = "oven: {each("positive", "negative", "untested")} in"
+  model = each(two_points(), three_rounds())
+  expect parse("\n{line} Tue", model) fails Mistake {
+    line_number: some(2),
+    message: `the model has no round named "Tue"`,
+  }
+
+  expect parse("{line}{each("", " # Mon", " \u{200b}", " 06:00")}", model) fails Mistake { .. }
+}
+
+test "a positive or a negative needs its round, if the model has any" {
+  line = "oven: {each("positive", "negative")}{each("", " # in Mon", " Mon", " on Mon")}"
+  expect parse(line, three_rounds()) fails Mistake {
+    line_number: some(1),
+    message: `expected a result and its round, such as "positive in Mon 06:00"`,
+  }
+}
+
+test "a result with a round and one wrong key is refused, unless it still says the same" {
+  line = each("mixer: positive in Mon", "oven: negative in Mon")
+  model = three_rounds()
+  for typo in typos.of(line) {
+    swabs = parse(typo, model) catch _ { continue }
+    expect swabs == parse(line, model)
+  }
 }
