@@ -31,13 +31,15 @@ fn Trial.chance_of_positive(self, present: Combination) -> F64 {
   ratio(positive, positive.add(@if_negative.likelihood(present)))
 }
 
-// Lists the points where a swab would tell something, best first. Those that tie stay in the
-// model's order.
-pub fn rank(sources: Sources, every_point: [Finding], found: Odds) -> List<Candidate> {
+// Lists the points where a swab in this round would tell something, best first. Those that tie stay
+// in the model's order.
+pub fn rank(sources: Sources, every_point: [Finding], found: Odds, round: Size) -> List<Candidate> {
   proved require found.follows_from(sources, evidence.tested_only(every_point))
 
   findings = evidence.tested_only(every_point)
-  trials = every_point.map(finding => Trial(finding))
+  in_round =
+    List.filled_by(every_point.size, at => at).filter(at => every_point[at].site.round == round)
+  trials = in_round.map(at => Trial(every_point[at]))
   var positive = List.filled(trials.size, ExactSum.new())
   var noise = List.filled(trials.size, ExactSum.new())
   for present in 0..combination.count(sources.size) {
@@ -55,7 +57,7 @@ pub fn rank(sources: Sources, every_point: [Finding], found: Odds) -> List<Candi
     .filled_by(trials.size, point => {
       bits = entropy(positive[point].value()) - noise[point].value()
       nanobits = (bits * F64(nanobits_per_bit)).round().to_int() else panic("it's at most one bit")
-      Candidate { point, nanobits }
+      Candidate { point: in_round[point], nanobits }
     })
     .filter(candidate => candidate.nanobits > 0)
     .sorted_by(candidate => -candidate.nanobits)

@@ -9,8 +9,9 @@ import ./ratio { Ratio, total }
 // `reach` has a chance for each point.
 pub data Suspect { prior: Ratio, reach: List<Ratio> }
 pub data Spot { false_positive: Ratio, false_negative: Ratio }
-pub data Taken { point: Int, is_positive: Bool }
-pub data Plant { sources: List<Suspect>, points: List<Spot>, taken: List<Taken> }
+pub data Place { point: Int, round: Int = 0 }
+pub data Taken { place: Place, is_positive: Bool }
+pub data Plant { sources: List<Suspect>, points: List<Spot>, rounds: Int = 0, taken: List<Taken> }
 
 // The ends of the range, and chances that round to them, are far commoner here than in real models.
 fn any_chance(edit rng: Rng) -> Ratio {
@@ -49,14 +50,42 @@ pub fn Plant.random(seed: u64, source_count: Int, point_count: Int) -> Plant {
   }
 
   for _ in 0..rng.below(2 * point_count + 2) {
-    plant.taken.push(Taken { point: rng.below(point_count), is_positive: rng.below(2) == 0 })
+    plant.taken.push(Taken {
+      place: Place { point: rng.below(point_count) },
+      is_positive: rng.below(2) == 0,
+    })
   }
 
   plant
 }
 
+// The same plant, with its swabs spread over some rounds.
+pub fn Plant.in_rounds(self, seed: u64, rounds: Int) -> Plant {
+  var rng = random.new(seed), plant = Plant { ..self, rounds }
+  for edit swab in plant.taken { swab.place.round = rng.below(rounds) }
+  plant
+}
+
+// A plant with no rounds is run once.
+pub fn Plant.runs(self) -> Int { max(@rounds, 1) }
+
+// By point, and then by round.
+pub fn Plant.places(self) -> List<Place> {
+  var places = List<Place>()
+  for point in 0..@points.size {
+    for round in 0..@runs() { places.push(Place { point, round }) }
+  }
+
+  places
+}
+
+pub fn Plant.label(self, place: Place) -> Text {
+  if @rounds == 0 { "p{place.point}" } else { "p{place.point} (r{place.round})" }
+}
+
 pub fn Plant.model_text(self) -> Text {
   var text = "allergen: sesame\n"
+  for round in 0..@rounds { text.add("round: r{round}\n") }
   for at, point in @points {
     text.add("test t{at}: false positive {point.false_positive.fraction()}, ")
     text.add("false negative {point.false_negative.fraction()}\npoint p{at}: t{at}\n")
@@ -77,7 +106,13 @@ pub fn Taken.reading(self) -> Text {
 }
 
 pub fn Plant.results_text(self) -> Text {
-  @taken.map(swab => "p{swab.point}: {swab.reading()}\n").join("")
+  var text = ""
+  for swab in @taken {
+    text.add("p{swab.place.point}: {swab.reading()}")
+    text.add(if @rounds == 0 { "\n" } else { " in r{swab.place.round}\n" })
+  }
+
+  text
 }
 
 // A set of sources, with its chance, and the chance that it leaves each point clean.
@@ -108,15 +143,16 @@ pub fn Plant.cases(self) -> List<Case> {
 // Each case's chance becomes that of its being so and giving these swabs.
 pub fn Plant.joint(self, cases: [Case], taken: [Taken]) -> List<Case> {
   var joint = copy cases
-  for at, point in @points {
+  for place in @places() {
+    point = @points[place.point]
     var if_reached = Ratio(1, 1), if_clean = Ratio(1, 1)
-    for swab in taken.filter(each_one => each_one.point == at) {
+    for swab in taken.filter(each_one => each_one.place == place) {
       if_reached = if_reached.times(chance_that(not swab.is_positive, point.false_negative))
       if_clean = if_clean.times(chance_that(swab.is_positive, point.false_positive))
     }
 
     for edit case in joint {
-      clean = case.clean[at]
+      clean = case.clean[place.point]
       case.chance =
         case.chance.times(clean.times(if_clean).plus(clean.complement().times(if_reached)))
     }

@@ -84,22 +84,29 @@ fn summary(model: Model, findings: [Finding]) -> Text {
   combinations = combination.count(model.sources.size).with_commas()
   positives = findings.sum(finding => finding.tally.positives)
   negatives = findings.sum(finding => finding.tally.negatives)
+  swabbed = Set.of(findings.map(finding => finding.site.point))
   points = model.points.size.with_noun("point", "points")
   "Looking for {model.allergen}: {sources}, in {combinations} combinations\n"
-    + "Swabs: {positives} positive and {negatives} negative, at {findings.size} of {points}\n"
+    + "Swabs: {positives} positive and {negatives} negative, at {swabbed.size} of {points}\n"
 }
 
+// Has every swabbed round of a point that read positive in any.
 fn positive_section(findings: [Finding]) -> Text {
   claim every finding in findings {
-    finding.tally.positives == 0 or any columns(cells, _) returned laid_out {
-      result.ends_with(laid_out)
-        and any row in cells { row.size == 2 and row[0] == finding.point.name }
-    }
+    (every other in findings {
+      other.site.point != finding.site.point or other.tally.positives == 0
+    })
+      or any columns(cells, _) returned laid_out {
+        result.ends_with(laid_out)
+          and any row in cells { row.size == 2 and row[0] == finding.point.name }
+      }
   }
 
   positives = findings.filter(finding => finding.tally.positives > 0)
   if positives.is_empty() { return "" }
-  heading("POSITIVE SWABS") + results_table(positives)
+  points = Set.of(positives.map(finding => finding.site.point))
+  heading("POSITIVE SWABS")
+    + results_table(findings.filter(finding => points.has(finding.site.point)))
 }
 
 // Such rates are a valid model, but far likelier to be a test's accuracy entered as its error.
@@ -271,7 +278,7 @@ fn next_swab_section(model: Model, every_point: [Finding], found: Odds, top: Row
     }
   }
 
-  candidates = next_swab.rank(model.sources, every_point, found)
+  candidates = next_swab.rank(model.sources, every_point, found, model.round_count() - 1)
   best = candidates.first() else return heading("NEXT SWAB: no recommendation")
     + paragraph("No swab at a listed point is expected to move the odds measurably.")
 

@@ -1,7 +1,7 @@
 // These tests read the tables back from the report's text, and compare them with the slow model's.
 import random
 import ./model_file
-import ./plant { Case, Plant, Spot, Suspect, Taken, chance_of, doubt }
+import ./plant { Case, Place, Plant, Spot, Suspect, Taken, chance_of, doubt }
 import ./ratio { Ratio }
 
 fn report_on(plant: Plant, top: RowCount) -> Report {
@@ -73,39 +73,51 @@ fn check_explanations(text: Str, plant: Plant, joint: [Case], top: Int) {
   }
 
   // No positive is written off in silence, where the first explanation can't have caused it.
-  written_off = swabbed_points(plant).filter(point => {
-    plant.taken.has(Taken { point, is_positive: true })
-      and possible[order[0]].clean[point] == Ratio(1, 1)
+  written_off = swabbed_places(plant).filter(place => {
+    plant.taken.has(Taken { place, is_positive: true })
+      and possible[order[0]].clean[place.point] == Ratio(1, 1)
   })
 
   expect text.contains("false alarm") == not written_off.is_empty()
-  rows.append(written_off.map(point => "p{point} | {results_at(plant, point)}"))
+  rows.append(written_off.map(place => row_for(plant, place)))
 
   expect rows_under(text, "WHOLE EXPLANATIONS") == rows
   expect rows_under(text, "EXACT FRACTIONS: WHOLE EXPLANATIONS") == fractions
 }
 
-fn results_at(plant: Plant, point: Int) -> Text {
+fn counted(taken: [Taken]) -> Text {
   var counts = List<Text>()
   for reading in ["positive", "negative"] {
-    count = plant.taken.count(swab => swab.point == point and swab.reading() == reading)
+    count = taken.count(swab => swab.reading() == reading)
     if count > 0 { counts.push("{count} {reading}") }
   }
 
   if counts.is_empty() { "untested" } else { counts.join(", ") }
 }
 
+fn results_at(plant: Plant, place: Place) -> Text {
+  counted(plant.taken.filter(swab => swab.place == place))
+}
+
+fn row_for(plant: Plant, place: Place) -> Text {
+  "{plant.label(place)} | {results_at(plant, place)}"
+}
+
 fn swabbed_points(plant: Plant) -> List<Int> {
-  Set.of(plant.taken.map(swab => swab.point)).keys().sorted()
+  Set.of(plant.taken.map(swab => swab.place.point)).keys().sorted()
+}
+
+fn swabbed_places(plant: Plant) -> List<Place> {
+  plant.places().filter(place => plant.taken.any(swab => swab.place == place))
 }
 
 fn shift(before: Ratio, after: Ratio) -> Text { "{before.percent()} -> {after.percent()}" }
 
 fn check_moves(text: Str, plant: Plant, cases: [Case], now: [Ratio], top: Int) {
   var rows = List<Text>(), furthest = List<Ratio>()
-  for point in swabbed_points(plant) {
-    alone = plant.source_odds(plant.joint(cases, plant.taken.filter(swab => swab.point == point)))
-    without = plant.source_odds(plant.joint(cases, plant.taken.filter(swab => swab.point != point)))
+  for place in swabbed_places(plant) {
+    alone = plant.source_odds(plant.joint(cases, plant.taken.filter(swab => swab.place == place)))
+    without = plant.source_odds(plant.joint(cases, plant.taken.filter(swab => swab.place != place)))
     lengths = List.filled_by(now.size, at => {
       if_first = plant.sources[at].prior.distance(alone[at])
       if_last = without[at].distance(now[at])
@@ -119,7 +131,7 @@ fn check_moves(text: Str, plant: Plant, cases: [Case], now: [Ratio], top: Int) {
       "s{at} | {shift(plant.sources[at].prior, alone[at])} | {shift(without[at], now[at])}"
     }
 
-    rows.push("p{point} | {results_at(plant, point)} | {moved}")
+    rows.push("{row_for(plant, place)} | {moved}")
     furthest.push(lengths[at])
   }
 
@@ -134,11 +146,11 @@ fn check_moves(text: Str, plant: Plant, cases: [Case], now: [Ratio], top: Int) {
 // How much doubt one more swab at a point is expected to remove, and the rows for its readings.
 data Prospect { bits: F64, rows: List<Text> }
 
-fn prospect(plant: Plant, cases: [Case], point: Int) -> Prospect {
+fn prospect(plant: Plant, cases: [Case], place: Place) -> Prospect {
   joint = plant.joint(cases, plant.taken)
   now = plant.source_odds(joint)
   var found = Prospect { bits: doubt(joint), rows: ["If it reads | Chance | Source moved most"] }
-  for swab in [Taken { point, is_positive: true }, Taken { point, is_positive: false }] {
+  for swab in [Taken { place, is_positive: true }, Taken { place, is_positive: false }] {
     then = plant.joint(cases, plant.taken + [swab])
     likelihood = chance_of(then).over(chance_of(joint))
     if likelihood.is_zero() { continue }
@@ -157,7 +169,8 @@ fn prospect(plant: Plant, cases: [Case], point: Int) -> Prospect {
 const rounding = 0.501e-9
 
 fn check_next_swab(text: Str, plant: Plant, cases: [Case], top: Int) {
-  prospects = List.filled_by(plant.points.size, point => prospect(plant, cases, point))
+  places = plant.places().filter(place => place.round == plant.runs() - 1)
+  prospects = places.map(place => prospect(plant, cases, place))
   var left =
     List.filled_by(prospects.size, point => point).filter(point => prospects[point].bits > 0.5e-9)
   title =
@@ -170,8 +183,9 @@ fn check_next_swab(text: Str, plant: Plant, cases: [Case], top: Int) {
   expect rows.size - header - 1 == min(top, left.size)
   for place, row in rows[header + 1..] {
     (shown, rest) = row.cut_text(" | ")
-    point = left.first_where(at => rest == "p{at} | t{at} | {results_at(plant, at)}")
-      else panic("this row is for no point that's left: {row}")
+    point = left.first_where(
+      at => rest == "{plant.label(places[at])} | t{at} | {results_at(plant, places[at])}"
+    ) else panic("this row is for no point that's left: {row}")
     worth = prospects[point].bits
     expect left.all(other => prospects[other].bits < worth + 2.0 * rounding)
     expect (shown == "<0.001") == (worth < 0.001 - rounding)
@@ -180,29 +194,30 @@ fn check_next_swab(text: Str, plant: Plant, cases: [Case], top: Int) {
     }
 
     if place == 0 {
-      expect title == "NEXT SWAB: p{point}" and rows[..header] == prospects[point].rows
+      expect title == "NEXT SWAB: {plant.label(places[point])}"
+        and rows[..header] == prospects[point].rows
     }
 
     left.retain(other => other != point)
   }
 }
 
-fn can_give(plant: Plant, cases: [Case], points: [Int]) -> Bool {
-  not chance_of(plant.joint(cases, plant.taken.filter(swab => points.has(swab.point)))).is_zero()
+fn can_give(plant: Plant, cases: [Case], places: [Place]) -> Bool {
+  not chance_of(plant.joint(cases, plant.taken.filter(swab => places.has(swab.place)))).is_zero()
 }
 
 fn check_conflict(text: Str, plant: Plant, cases: [Case]) {
   rows = rows_under(text, "IMPOSSIBLE UNDER THIS MODEL")
-  named = swabbed_points(plant).filter(point => rows.has("p{point} | {results_at(plant, point)}"))
+  named = swabbed_places(plant).filter(place => rows.has(row_for(plant, place)))
   expect named.size == rows.size and not can_give(plant, cases, named)
-  expect named.all(spared => can_give(plant, cases, named.filter(point => point != spared)))
+  expect named.all(spared => can_give(plant, cases, named.filter(place => place != spared)))
   expect not ["Rank", "NEXT SWAB", "->", "/"].any(sign => text.contains(sign))
 }
 
 fn check_positives(text: Str, plant: Plant) {
-  rows = swabbed_points(plant)
-    .filter(point => plant.taken.has(Taken { point, is_positive: true }))
-    .map(point => "p{point} | {results_at(plant, point)}")
+  rows = swabbed_places(plant)
+    .filter(place => plant.taken.any(swab => swab.place.point == place.point and swab.is_positive))
+    .map(place => row_for(plant, place))
   expect rows_under(text, "POSITIVE SWABS") == rows
   expect text.lines().find("POSITIVE SWABS") == if rows.is_empty() { none } else { 3 }
 }
@@ -265,6 +280,19 @@ test "so do the reports on the first 300" {
   for seed in 0..300 { check_random_report(u64(seed)) }
 }
 
+fn check_random_rounds(seed: u64) {
+  var rng = random.new(seed)
+  plant = Plant.random(rng.next(), 1 + rng.below(4), 1 + rng.below(5))
+  _ = check_report(plant.in_rounds(rng.next(), 1 + rng.below(5)), 1 + rng.below(9))
+}
+
+test "so does the report on a random plant with rounds" (seed: u64) { check_random_rounds(seed) }
+
+test "and the reports on the first 300 of those" {
+  set_time_limit(120s)
+  for seed in 0..300 { check_random_rounds(u64(seed)) }
+}
+
 // These seeds give plants with a swab at every point.
 test "and the report on a dozen sources, whether or not its results are possible" {
   set_time_limit(120s)
@@ -294,7 +322,10 @@ test "the tables of a plant with many points are as long as --top allows" {
   plant = Plant {
     sources: [suspect],
     points: List.filled(40, spot),
-    taken: List.filled_by(40, point => Taken { point, is_positive: point % 2 == 0 }),
+    taken: List.filled_by(40, point => Taken {
+      place: Place { point },
+      is_positive: point % 2 == 0,
+    }),
   }
 
   expect check_report(plant, each(7, 39, 40, 41))
