@@ -36,8 +36,9 @@ pub data Route { source: SourceIndex, reach: Chance }
 // A source that has no route to a point never reaches it.
 pub data Point { name: Text, test: Test, routes: List<Route> }
 
-// One run of the line, after a full clean.
-pub data Round { name: Text }
+// One run of the line, after a full clean. `off` has the sources that it was run without, in the
+// model's order.
+pub data Round { name: Text, off: List<SourceIndex> }
 
 // The rounds are in time order, and there may be none.
 pub data Model { allergen: Text, sources: Sources, points: List<Point>, rounds: List<Round> }
@@ -52,12 +53,13 @@ pub spec fn Model.has(self, site: Site) -> Bool {
   site.point < @points.size and site.round < max(@rounds.size, 1)
 }
 
-// The point as it is in that round.
+// The point as it is in that round. A source that's off loses its route, and nothing else.
 pub fn Model.point_at(self, site: Site) -> Point {
   point = @points[site.point]
   if @rounds.is_empty() { return point }
   round = @rounds[site.round]
-  Point { ..point, name: "{point.name} ({round.name})" }
+  routes = point.routes.filter(route => not round.off.has(route.source))
+  Point { name: "{point.name} ({round.name})", test: point.test, routes }
 }
 
 // A name as it's compared: without its case, or any invisible characters that were pasted with it.

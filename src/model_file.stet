@@ -13,7 +13,8 @@ type Draft {
   points: List<Point> = [],
   rounds: List<Round> = [],
   sources: Sources = [],
-  commented_source: Text? = none,  // the name on the latest source line, if that's commented out
+  removed: List<SourceIndex> = [],  // those with an "off from" line, which covers rounds to come
+  commented_source: Text? = none,   // the name on the latest source line, if that's commented out
 }
 
 pub fn parse(text: Str) -> Model {
@@ -43,9 +44,11 @@ fn Draft.add(edit self, entry: Entry) {
     ("point", some(name)) => @add_point(name, entry)
     ("source", some(name)) => @add_source(name, entry)
     ("reaches", some(name)) => @add_route(name, entry)
+    ("off", some("in")) => @switch_off(entry, is_for_good: false)
+    ("off", some("from")) => @switch_off(entry, is_for_good: true)
     else => fail entry.mistake(
       "expected \"allergen:\", \"test NAME:\", \"point NAME:\", \"source NAME:\", "
-        + "\"reaches POINT:\" or \"round:\""
+        + "\"reaches POINT:\", \"round:\", \"off in:\" or \"off from:\""
     )
   }
 }
@@ -70,7 +73,7 @@ fn Draft.add_round(edit self, entry: Entry) {
     fail entry.mistake("there's already a round named \"{name}\"")
   }
 
-  @rounds.push(Round { name })
+  @rounds.push(Round { name, off: @removed })
 }
 
 fn round_name(entry: Entry) -> Text {
@@ -130,14 +133,24 @@ fn Draft.add_source(edit self, name: Str, entry: Entry) {
   @commented_source = none
 }
 
-// A route belongs to the latest source.
-fn Draft.add_route(edit self, point_name: Str, entry: Entry) {
+// The lines that belong to the latest source, as a refusal speaks of them.
+table SourceLine | noun: Str | kind: Str {
+  route          | "route"   | `a "reaches" line`
+  off            | "line"    | `an "off" line`
+}
+
+fn Draft.owner_of(self, line: SourceLine, entry: Entry) -> SourceIndex {
   if @commented_source is some(name) {
-    fail entry.mistake("the source \"{name}\" is commented out, so comment out this route too")
+    fail entry.mistake(
+      "the source \"{name}\" is commented out, so comment out this {line.noun} too"
+    )
   }
 
-  source = SourceIndex.of(@sources.size - 1)
-    else fail entry.mistake("a \"reaches\" line has to follow its source")
+  SourceIndex.of(@sources.size - 1) else fail entry.mistake("{line.kind} has to follow its source")
+}
+
+fn Draft.add_route(edit self, point_name: Str, entry: Entry) {
+  source = @owner_of(:route, entry)
   index = find_point(@points, point_name)
     else fail entry.mistake("no point named \"{point_name}\" comes before this line")
   edit routes = @points[index].routes
@@ -146,6 +159,23 @@ fn Draft.add_route(edit self, point_name: Str, entry: Entry) {
   }
 
   routes.push(Route { source, reach: parse_chance(entry.value, entry) })
+}
+
+fn Draft.switch_off(edit self, entry: Entry, is_for_good: Bool) {
+  source = @owner_of(:off, entry)
+  name = round_name(entry)
+  first = find_round(@rounds, name)
+    else fail entry.mistake("no round named \"{name}\" comes before this line")
+  end = if is_for_good { @rounds.size } else { first + 1 }
+  for edit round in @rounds[first..end] {
+    if round.off.has(source) {
+      fail entry.mistake("this source is already off in \"{round.name}\"")
+    }
+
+    round.off.push(source)
+  }
+
+  if is_for_good { @removed.push(source) }
 }
 
 fn parse_chance(text: Str, entry: Entry) -> Chance {

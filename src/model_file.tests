@@ -240,6 +240,70 @@ test "a round needs a name of its own" {
     .starts_with(`6: expected "allergen:"`)
 }
 
+test "an off line needs a source above it, and a round that's declared" {
+  off = each("off in", "off from")
+  expect refusal("round: a\n{off}: a") == `2: an "off" line has to follow its source`
+  expect refusal_of_sixth_line("{off}: a{each("", "\nround: a")}")
+    == `6: no round named "a" comes before this line`
+  expect refusal_of_sixth_line("round: a\n{off}: # a") == "7: expected the round's name"
+  expect refusal_of_sixth_line("round: a\n# source gloves: {each("1", "1%")}\n{off}: a")
+    == `8: the source "gloves" is commented out, so comment out this line too`
+}
+
+test "an off line with one wrong key is refused, unless it still says the same" {
+  line = each("off in: Monday", "off from: Monday")
+  head = "round: Monday\nround: Tuesday\n{small_model}"
+  for typo in typos.of(line) {
+    parsed = parse("{head}\n{typo}") catch _ { continue }
+    expect parsed == parse("{head}\n{line}")
+  }
+}
+
+// An off line names one of the rounds that come before it.
+type Step = round | source | off_in(u8) | off_from(u8)
+data Span { source: Int, first: Int, last: Int }
+
+fn check_off_lines(steps: [Step]) {
+  var text = "round: r0\n{small_model}", rounds = 1, source = 0, spans = List<Span>()
+  for at, step in steps {
+    match step {
+      :round => {
+        text.add("\nround: r{rounds}")
+        rounds += 1
+      }
+      :source => {
+        source += 1
+        text.add("\nsource s{source}: 1%")
+      }
+      :off_in(choice) | :off_from(choice) => {
+        first = Int(choice) % rounds
+        (word, last) = if step is :off_in(_) { ("in", first) } else { ("from", Int.max_value()) }
+        text.add("\noff {word}: R{first}")
+        if spans.any(span => span.source == source and span.first <= last and first <= span.last) {
+          expect refusal(text).starts_with("{at + 7}: this source is already off in")
+          return
+        }
+
+        spans.push(Span { source, first, last })
+      }
+    }
+  }
+
+  expect parse(text).rounds.map(round => round.off.map(off => Int(off)))
+    == List.filled_by(rounds, round => {
+      spans.filter(span => span.first <= round <= span.last).map(span => span.source).sorted()
+    })
+}
+
+test "in any five lines, a source is off in just the rounds that it says, and never twice" {
+  choices: List<Step> = [:round, :source, :off_in(0), :off_in(1), :off_from(0), :off_from(1)]
+  for number in 0..choices.size.pow(5) {
+    check_off_lines(List.filled_by(5, at => choices[number / choices.size.pow(at) % choices.size]))
+  }
+}
+
+test "and so it is in longer models" (steps: List<Step>) { check_off_lines(steps.first_items(60)) }
+
 test "a damaged model is read or refused, and never crashes" (position: u16, new_byte: u8?) {
   var damaged = copy small_model.bytes
   index = Int(position) % damaged.size

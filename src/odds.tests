@@ -1,5 +1,5 @@
 import ./model_file
-import ./small_world { World }
+import ./small_world { Index, World, fraction }
 import ./swabs
 
 // Either source explains a positive at the mixer, but only the gloves reach the packer.
@@ -62,6 +62,13 @@ test "swabs from different rounds aren't repeats" {
   expect fractions("office: negative in a\noffice: negative in b", model_text) == "1/2 1/13"
   expect fractions("office: positive in a\noffice: negative in a", model_text) == "impossible"
   expect fractions("office: positive in a\noffice: negative in b", model_text) == "1/2 1/1"
+}
+
+test "a source that was off in every swabbed round keeps its prior" (world: World, source: Index) {
+  var without = World { ..world, has_rounds: true }
+  for swab in world.taken { without.is_off[source][Int(swab.day)] = true }
+  odds = weigh(without.model().sources, without.findings()) else return
+  expect odds.of_source[source].fraction() == fraction(world.priors[source], 4)
 }
 
 test "the odds match the slow model" (world: World) {

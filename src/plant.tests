@@ -6,8 +6,8 @@
 import random { Rng }
 import ./ratio { Ratio, total }
 
-// `reach` has a chance for each point.
-pub data Suspect { prior: Ratio, reach: List<Ratio> }
+// `reach` has a chance for each point, and `off` lists rounds.
+pub data Suspect { prior: Ratio, reach: List<Ratio>, off: List<Int> = [] }
 pub data Spot { false_positive: Ratio, false_negative: Ratio }
 pub data Place { point: Int, round: Int = 0 }
 pub data Taken { place: Place, is_positive: Bool }
@@ -59,10 +59,16 @@ pub fn Plant.random(seed: u64, source_count: Int, point_count: Int) -> Plant {
   plant
 }
 
-// The same plant, with its swabs spread over some rounds.
+// The same plant, with its swabs spread over some rounds, and sources off in some of those.
 pub fn Plant.in_rounds(self, seed: u64, rounds: Int) -> Plant {
   var rng = random.new(seed), plant = Plant { ..self, rounds }
   for edit swab in plant.taken { swab.place.round = rng.below(rounds) }
+  for edit source in plant.sources {
+    for round in 0..rounds {
+      if rng.below(3) == 0 { source.off.push(round) }
+    }
+  }
+
   plant
 }
 
@@ -93,6 +99,7 @@ pub fn Plant.model_text(self) -> Text {
 
   for at, source in @sources {
     text.add("source s{at}: {source.prior.fraction()}\n")
+    for round in source.off { text.add("off in: r{round}\n") }
     for point, reach in source.reach {
       if not reach.is_zero() { text.add("reaches p{point}: {reach.fraction()}\n") }
     }
@@ -115,12 +122,21 @@ pub fn Plant.results_text(self) -> Text {
   text
 }
 
-// A set of sources, with its chance, and the chance that it leaves each point clean.
-pub data Case { present: List<Int>, chance: Ratio, clean: List<Ratio> }
+// A set of sources, with its chance, and the chance that it leaves each place clean.
+pub data Case { present: List<Int>, chance: Ratio, clean: Map<Place, Ratio> }
+
+fn Suspect.misses(self, place: Place) -> Ratio {
+  if @off.has(place.round) { Ratio(1, 1) } else { @reach[place.point].complement() }
+}
 
 // Every set of sources before any swab, in the order in which the report lists those that tie.
 pub fn Plant.cases(self) -> List<Case> {
-  nothing = Case { present: [], chance: Ratio(1, 1), clean: List.filled(@points.size, Ratio(1, 1)) }
+  nothing = Case {
+    present: [],
+    chance: Ratio(1, 1),
+    clean: Map.of(@places(), place => (place, Ratio(1, 1))),
+  }
+
   var cases: List<Case> = [nothing]
   for at, source in @sources {
     absent =
@@ -128,10 +144,7 @@ pub fn Plant.cases(self) -> List<Case> {
     present = cases.map(case => Case {
       present: case.present + [at],
       chance: case.chance.times(source.prior),
-      clean: List.filled_by(
-        @points.size,
-        point => case.clean[point].times(source.reach[point].complement()),
-      ),
+      clean: Map.of(@places(), place => (place, case.clean[place].times(source.misses(place)))),
     })
 
     cases = absent + present
@@ -152,7 +165,7 @@ pub fn Plant.joint(self, cases: [Case], taken: [Taken]) -> List<Case> {
     }
 
     for edit case in joint {
-      clean = case.clean[place.point]
+      clean = case.clean[place]
       case.chance =
         case.chance.times(clean.times(if_clean).plus(clean.complement().times(if_reached)))
     }

@@ -75,7 +75,7 @@ fn check_explanations(text: Str, plant: Plant, joint: [Case], top: Int) {
   // No positive is written off in silence, where the first explanation can't have caused it.
   written_off = swabbed_places(plant).filter(place => {
     plant.taken.has(Taken { place, is_positive: true })
-      and possible[order[0]].clean[place.point] == Ratio(1, 1)
+      and possible[order[0]].clean[place] == Ratio(1, 1)
   })
 
   expect text.contains("false alarm") == not written_off.is_empty()

@@ -20,8 +20,13 @@ pub data World {
   reach: [[Quarters; 3]; 3],  // by source, and then by point
   false_positive: [Quarters; 3],
   false_negative: [Quarters; 3],
-  has_rounds: Bool,  // if not, a swab's day counts for nothing
+  is_off: [[Bool; 2]; 3],  // by source, and then by day
+  has_rounds: Bool,        // if not, the days count for nothing
   taken: FewSwabs,
+}
+
+pub fn World.is_off_on(self, day: Day, source: Int) -> Bool {
+  @has_rounds and @is_off[source][Int(day)]
 }
 
 pub fn World.model_text(self) -> Text {
@@ -34,6 +39,10 @@ pub fn World.model_text(self) -> Text {
 
   for source in 0..3 {
     text.add("source s{source}: {@priors[source]}/4\n")
+    for day in Day.all {
+      if @is_off_on(day, source) { text.add("off in: {day.name}\n") }
+    }
+
     for point, reach in @reach[source] {
       if reach > 0 { text.add("reaches p{point}: {reach}/4\n") }
     }
@@ -84,7 +93,11 @@ pub fn World.joint(self, taken: [Taken]) -> List<Int> {
 
     if not @has_rounds { return product * @chance_of_run(present, taken) }
     for day in Day.all {
-      product *= @chance_of_run(present, taken.filter(swab => swab.day == day))
+      running = [0, 1, 2].filter(source => has_bit(present, source) and not @is_off_on(day, source))
+      product *= @chance_of_run(
+        running.sum(source => 1 << source),
+        taken.filter(swab => swab.day == day),
+      )
     }
 
     product

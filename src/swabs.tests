@@ -106,7 +106,10 @@ test "a # and a number is still a comment after a result" {
 }
 
 fn three_rounds() -> Model {
-  Model { ..two_points(), rounds: ["Mon 06:00", "Mon", "in in"].map(name => Round { name }) }
+  Model {
+    ..two_points(),
+    rounds: ["Mon 06:00", "Mon", "in in"].map(name => Round { name, off: [] }),
+  }
 }
 
 test "a result is counted in the round that it names, and in no other" {
