@@ -388,6 +388,87 @@ test "comments and chances that only resemble those slips are accepted" with sce
   })
 }
 
+const expected_impossible_round: Str = embed "../test/impossible_round.out"
+
+test "a source that's off can't explain a positive" with scenarios {
+  model_text = """
+    allergen: sesame
+    test lab: false positive 0%, false negative 5%
+    round: Monday
+    round: Tuesday
+    point mixer: lab
+    point wrapper: lab
+    source rework bin: 20%
+      reaches mixer: 85%
+      off in: Tuesday
+    source gloves: 10%
+      reaches wrapper: 40%
+    """
+  results = """
+    mixer: positive in Tuesday
+    wrapper: negative in Tuesday
+    mixer: positive in Monday
+    """
+  with_model(model_text, () => {
+    expect run_on(results) == CommandResult { exit_code: 1, stdout: expected_impossible_round }
+  })
+}
+
+const four_rounds = """
+  allergen: sesame
+  test strip: false positive 2%, false negative 10%
+  point mixer: strip
+  point wrapper: strip
+  round: first
+  round: second
+  round: third
+  round: fourth
+  source rework bin: 20%
+    reaches mixer: 85%
+    off in: fourth
+    reaches wrapper: 60%
+    off in: second
+  source gloves: 1%
+    reaches wrapper: 40%
+  """
+
+const expected_planned_rounds: Str = embed "../test/planned_rounds.out"
+
+test "rounds are listed before any is swabbed, and the last has the next swab" with scenarios {
+  with_model(four_rounds, () => {
+    expect run_command("-b model") == CommandResult { stdout: expected_planned_rounds }
+  })
+}
+
+test "a result with no round is refused, unless it's untested" with scenarios {
+  with_model(four_rounds, () => {
+    write_file("results", "mixer: positive in first\nwrapper: untested\nwrapper: negative\n")
+    expect run_command("model results")
+      == refused(`results:3: expected a result and its round, such as "positive in first"`)
+  })
+}
+
+test "an off line is refused under a commented-out source, or if it overlaps another"
+    with scenarios {
+  head = """
+    allergen: sesame
+    test strip: false positive 2%, false negative 10%
+    round: Monday
+    round: Tuesday
+    point mixer: strip
+    source rework bin: 20%
+      reaches mixer: 85%
+    """
+  with_model(head + "\n# source gloves: 10%\n#   reaches mixer: 40%\n  off in: Tuesday\n", () => {
+    expect run_on("mixer: positive in Monday\n")
+      == refused(`model:10: the source "gloves" is commented out, so comment out this line too`)
+
+    write_file("model", head + "\n  off in: Tuesday\n  off from: Monday\n")
+    expect run_on("mixer: positive in Monday\n")
+      == refused(`model:9: this source is already off in "Tuesday"`)
+  })
+}
+
 test "a report that can't be written is an error" with scenarios {
   with_model(two_sources, () => {
     process = start_command("model")

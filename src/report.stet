@@ -11,11 +11,12 @@ import ./layout { columns, heading, paragraph }
 import ./model { Model, Sources }
 import ./next_swab { Outcome, nanobits_per_bit }
 import ./odds { Odds }
-import ./swabs { Swab }
+import ./swabs { Swab, Tally }
 
 pub type RowCount = Int where it >= 1, "has to be 1 or more"
 
-// `top` is the most rows that a table may have, apart from the sources' and the positives'.
+// `top` is the most rows that a table may have, apart from the sources', the positives' and the
+// rounds'.
 pub data Detail { top: RowCount, has_fractions: Bool }
 
 pub data Report { text: Text, is_impossible: Bool }
@@ -55,6 +56,7 @@ pub fn write(model: Model, every_point: [Finding], detail: Detail) -> Report {
   Report {
     text: summary(model, findings)
       + positive_section(findings)
+      + round_section(model, findings)
       + test_warning(model)
       + body
       + caution,
@@ -82,12 +84,18 @@ pub proof fn report_ignores_order(
 fn summary(model: Model, findings: [Finding]) -> Text {
   sources = model.sources.size.with_noun("source", "sources")
   combinations = combination.count(model.sources.size).with_commas()
-  positives = findings.sum(finding => finding.tally.positives)
-  negatives = findings.sum(finding => finding.tally.negatives)
+  Tally { positives, negatives } = total_of(findings)
   swabbed = Set.of(findings.map(finding => finding.site.point))
   points = model.points.size.with_noun("point", "points")
   "Looking for {model.allergen}: {sources}, in {combinations} combinations\n"
     + "Swabs: {positives} positive and {negatives} negative, at {swabbed.size} of {points}\n"
+}
+
+fn total_of(findings: [Finding]) -> Tally {
+  Tally {
+    positives: findings.sum(finding => finding.tally.positives),
+    negatives: findings.sum(finding => finding.tally.negatives),
+  }
 }
 
 // Has every swabbed round of a point that read positive in any.
@@ -107,6 +115,22 @@ fn positive_section(findings: [Finding]) -> Text {
   points = Set.of(positives.map(finding => finding.site.point))
   heading("POSITIVE SWABS")
     + results_table(findings.filter(finding => points.has(finding.site.point)))
+}
+
+fn round_section(model: Model, findings: [Finding]) -> Text {
+  if model.rounds.is_empty() { return "" }
+  var rows: List<List<Text>> = [["Round", "Results", "Sources off"]]
+  for at, round in model.rounds {
+    results = total_of(findings.filter(finding => finding.site.round == at))
+    off = round.off.map(source => model.sources[source].name)
+    rows.push([
+      round.name,
+      results.describe(),
+      if off.is_empty() { "(none)" } else { off.join(" + ") },
+    ])
+  }
+
+  heading("ROUNDS") + columns(rows, [])
 }
 
 // Such rates are a valid model, but far likelier to be a test's accuracy entered as its error.

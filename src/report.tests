@@ -222,6 +222,23 @@ fn check_positives(text: Str, plant: Plant) {
   expect text.lines().find("POSITIVE SWABS") == if rows.is_empty() { none } else { 3 }
 }
 
+fn check_rounds(text: Str, plant: Plant) {
+  var rows = List.filled_by(plant.rounds, round => {
+    off = List
+      .filled_by(plant.sources.size, at => at)
+      .filter(at => plant.sources[at].off.has(round))
+    names = if off.is_empty() { "(none)" } else { off.map(at => "s{at}").join(" + ") }
+    "r{round} | {counted(plant.taken.filter(swab => swab.place.round == round))} | {names}"
+  })
+
+  if not rows.is_empty() { rows.insert(0, "Round | Results | Sources off") }
+  expect rows_under(text, "ROUNDS") == rows
+
+  headings = text.lines()[2..].filter(line => not line.is_empty() and not line.starts_with(" "))
+  position = if plant.taken.any(swab => swab.is_positive) { 1 } else { 0 }
+  expect headings.find("ROUNDS") == if plant.rounds == 0 { none } else { position }
+}
+
 // These are the parts that every report has.
 fn check_frame(text: Str, plant: Plant) {
   positives = plant.taken.count(swab => swab.is_positive)
@@ -252,6 +269,7 @@ fn check_report(plant: Plant, top: RowCount) -> Bool {
   joint = plant.joint(cases, plant.taken)
   check_frame(written.text, plant)
   check_positives(written.text, plant)
+  check_rounds(written.text, plant)
   expect written.is_impossible == chance_of(joint).is_zero()
   if written.is_impossible {
     check_conflict(written.text, plant, cases)
