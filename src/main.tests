@@ -440,6 +440,72 @@ test "rounds are listed before any is swabbed, and the last has the next swab" w
   })
 }
 
+const expected_four_rounds: Str = embed "../test/four_rounds.out"
+
+test "each swabbed round but the latest has a column, in any order of entry" (seed: u64)
+    with scenarios {
+  var results = [
+    "wrapper: positive in fourth",
+    "mixer: positive in third",
+    "mixer: negative in fourth",
+    "wrapper: positive in first",
+    "mixer: positive in first",
+    "mixer: negative in first",
+  ]
+
+  var rng = random.new(seed)
+  if each(false, true) { rng.shuffle(edit results) }
+  with_model(four_rounds, () => {
+    write_file("results", results.join("\n"))
+    expect run_command("--top 2 -b model results") == CommandResult { stdout: expected_four_rounds }
+  })
+}
+
+const two_rounds_model: Str = embed "../examples/two_rounds.model"
+const two_rounds_results: Str = embed "../examples/two_rounds.results"
+const expected_two_rounds: Str = embed "../test/two_rounds.out"
+
+test "negatives in a run without the rework bin point at the rework bin" with scenarios {
+  set_time_limit(120s)
+  with_model(two_rounds_model, () => {
+    expect run_command("-b model -", input: two_rounds_results)
+      == CommandResult { stdout: expected_two_rounds }
+  })
+}
+
+const expected_off_from: Str = embed "../test/off_from.out"
+
+test "off from covers a round that's declared later" with scenarios {
+  model_text = """
+    allergen: sesame
+    test perfect: false positive 0%, false negative 0%
+    round: Mon 06:00
+    round: Mon 14:00  # after the wet clean
+    point mixer: perfect
+    point wrapper: perfect
+    source rework bin: 20%
+      reaches mixer: 50%
+      reaches wrapper: 30%
+    source mixer seal: 10%
+      off from: MON 14:00
+      reaches mixer: 80%
+    source gloves: 25%
+      off from: Mon 06:00
+      reaches mixer: 60%
+      reaches wrapper: 90%
+    round: Tue
+    """
+  results = """
+    mixer: negative in mon  14:00
+    wrapper: untested in Tue
+    mixer: positive in Mon 06:00
+    """
+  with_model(model_text, () => {
+    write_file("results", results)
+    expect run_command("model results") == CommandResult { stdout: expected_off_from }
+  })
+}
+
 test "a result with no round is refused, unless it's untested" with scenarios {
   with_model(four_rounds, () => {
     write_file("results", "mixer: positive in first\nwrapper: untested\nwrapper: negative\n")

@@ -1,6 +1,7 @@
 // Puts the odds into words.
 part proofs/ranks
 
+import unicode { Align }
 import ./chance { Chance }
 import ./combination
 import ./conflict
@@ -11,6 +12,7 @@ import ./layout { columns, heading, paragraph }
 import ./model { Model, Sources }
 import ./next_swab { Outcome, nanobits_per_bit }
 import ./odds { Odds }
+import ./stages { Stage }
 import ./swabs { Swab, Tally }
 
 pub type RowCount = Int where it >= 1, "has to be 1 or more"
@@ -170,7 +172,8 @@ fn analysis(model: Model, every_point: [Finding], found: Odds, detail: Detail) -
 
   findings = evidence.tested_only(every_point)
   ranking = explanations.rank(model.sources, findings, found, detail.top)
-  var text = source_section(model, found) + explanation_section(model, findings, ranking)
+  var text = source_section(model, stages.earlier(model, findings), found)
+    + explanation_section(model, findings, ranking)
   if not findings.is_empty() {
     text += influence_section(model, findings, found, detail.top)
   }
@@ -180,30 +183,36 @@ fn analysis(model: Model, every_point: [Finding], found: Odds, detail: Detail) -
   text
 }
 
-fn source_section(model: Model, found: Odds) -> Text {
+fn source_section(model: Model, earlier: [Stage], found: Odds) -> Text {
   claim any columns(cells, _) returned laid_out {
     result.ends_with(laid_out)
       and cells.size == 1 + found.of_source.size
       and any source_rows returned made { cells[1..] == made }
   }
 
-  var rows: List<List<Text>> = [["Rank", "Source", "Before", "Now"]]
-  rows.append(source_rows(model.sources, found))
+  var titles: List<Text> = ["Rank", "Source", "Before"]
+  titles.append(earlier.map(stage => "After {model.rounds[stage.round].name}"))
+  titles.push("Now")
+  var rows: List<List<Text>> = [titles]
+  rows.append(source_rows(model.sources, earlier, found))
   heading("SOURCES")
     + paragraph("The chance that each is present. Several can be, so these needn't add to 100%.")
     + "\n"
-    + columns(rows, [:right, :left, :right, :right])
+    + columns(rows, [Align.right, :left] + List.filled(earlier.size + 2, Align.right))
 }
 
-fn source_rows(sources: Sources, found: Odds) -> List<List<Text>> {
+fn source_rows(sources: Sources, earlier: [Stage], found: Odds) -> List<List<Text>> {
   claim result.size == found.of_source.size
   claim if found.likeliest_first() returns listed {
     every at, index in listed {
-      result[at].size == 4
+      result[at].size == 4 + earlier.size
         and result[at][0] == decimal(rank_among(found.of_source, found.of_source[index]))
         and result[at][1] == sources[index].name
         and result[at][2] == sources[index].prior.percent()
-        and result[at][3] == found.of_source[index].percent()
+        and (every column, stage in earlier {
+          result[at][3 + column] == stage.then.of_source[index].percent()
+        })
+        and result[at][3 + earlier.size] == found.of_source[index].percent()
     }
   }
 
@@ -213,7 +222,10 @@ fn source_rows(sources: Sources, found: Odds) -> List<List<Text>> {
   proof order_keeps_ranks(found.of_source, order, chances)
   List.filled_by(order.size, at => {
     source = sources[order[at]]
-    [ranks[at], source.name, source.prior.percent(), chances[at].percent()]
+    var row: List<Text> = [ranks[at], source.name, source.prior.percent()]
+    row.append(earlier.map(stage => stage.then.of_source[order[at]].percent()))
+    row.push(chances[at].percent())
+    row
   })
 }
 

@@ -33,11 +33,19 @@ fn largest_first(values: [Ratio]) -> List<Int> {
 
 fn rank_of(value: Ratio, values: [Ratio]) -> Int { 1 + values.count(other => other.exceeds(value)) }
 
-fn check_sources(text: Str, plant: Plant, now: [Ratio]) {
-  var rows: List<Text> = ["Rank | Source | Before | Now"], fractions = List<Text>()
+fn check_sources(text: Str, plant: Plant, cases: [Case], now: [Ratio]) {
+  var rounds = Set.of(plant.taken.map(swab => swab.place.round)).keys().sorted()
+  _ = rounds.pop()
+  earlier = rounds.map(round => {
+    plant.source_odds(plant.joint(cases, plant.taken.filter(swab => swab.place.round <= round)))
+  })
+
+  titles = rounds.map(round => "After r{round} | ").join("")
+  var rows: List<Text> = ["Rank | Source | Before | {titles}Now"], fractions = List<Text>()
   for at in largest_first(now) {
     before = plant.sources[at].prior
-    rows.push("{rank_of(now[at], now)} | s{at} | {before.percent()} | {now[at].percent()}")
+    after = earlier.map(then => "{then[at].percent()} | ").join("")
+    rows.push("{rank_of(now[at], now)} | s{at} | {before.percent()} | {after}{now[at].percent()}")
     fractions.push("s{at} | {now[at].fraction()}")
   }
 
@@ -277,7 +285,7 @@ fn check_report(plant: Plant, top: RowCount) -> Bool {
   }
 
   now = plant.source_odds(joint)
-  check_sources(written.text, plant, now)
+  check_sources(written.text, plant, cases, now)
   check_explanations(written.text, plant, joint, top)
   check_moves(written.text, plant, cases, now, top)
   check_next_swab(written.text, plant, cases, top)
@@ -347,4 +355,21 @@ test "the tables of a plant with many points are as long as --top allows" {
   }
 
   expect check_report(plant, each(7, 39, 40, 41))
+}
+
+test "and a plant with many rounds has a row and a column for each, whatever --top is" {
+  set_time_limit(120s)
+  spot = Spot { false_positive: Ratio(1, 10), false_negative: Ratio(1, 5) }
+  suspect = Suspect { prior: Ratio(1, 3), reach: [Ratio(1, 2)], off: [3, 39] }
+  plant = Plant {
+    sources: [suspect, Suspect { ..suspect, off: [4] }],
+    points: [spot],
+    rounds: 40,
+    taken: List.filled_by(40, round => Taken {
+      place: Place { point: 0, round },
+      is_positive: round % 3 == 0,
+    }),
+  }
+
+  expect check_report(plant, 1)
 }
