@@ -53,8 +53,17 @@ pub spec fn Model.has(self, site: Site) -> Bool {
   site.point < @points.size and site.round < max(@rounds.size, 1)
 }
 
+pub spec fn Model.is_off(self, source: SourceIndex, round: Size) -> Bool {
+  round < @rounds.size and @rounds[round].off.has(source)
+}
+
 // The point as it is in that round. A source that's off loses its route, and nothing else.
 pub fn Model.point_at(self, site: Site) -> Point {
+  spec declared = @points[site.point]
+  claim result.test == declared.test
+  claim if @rounds.is_empty() { result == declared }
+  claim result.routes == declared.routes.filter(route => not @is_off(route.source, site.round))
+
   point = @points[site.point]
   if @rounds.is_empty() { return point }
   round = @rounds[site.round]

@@ -36,6 +36,8 @@ fn Trial.chance_of_positive(self, present: Combination) -> F64 {
 pub fn rank(sources: Sources, every_point: [Finding], found: Odds, round: Size) -> List<Candidate> {
   proved require found.follows_from(sources, evidence.tested_only(every_point))
 
+  claim every candidate in result { every_point[candidate.point].site.round == round }
+
   findings = evidence.tested_only(every_point)
   in_round =
     List.filled_by(every_point.size, at => at).filter(at => every_point[at].site.round == round)

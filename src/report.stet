@@ -41,6 +41,13 @@ pub fn write(model: Model, every_point: [Finding], detail: Detail) -> Report {
 
   // Nothing is cut on its way to a table.
   claim any positive_section(tested) returned _ { tested == evidence.tested_only(every_point) }
+  claim any round_section(_, tested) returned _ { tested == evidence.tested_only(every_point) }
+  claim before source_section(_, columns_given, _) {
+    any stages.earlier(used, tested) returned made {
+      made == columns_given and used == model and tested == evidence.tested_only(every_point)
+    }
+  }
+
   claim before influence_section(_, tested, _, top) {
     tested == evidence.tested_only(every_point) and top == detail.top
   }
@@ -120,6 +127,14 @@ fn positive_section(findings: [Finding]) -> Text {
 }
 
 fn round_section(model: Model, findings: [Finding]) -> Text {
+  claim model.rounds.is_empty() or any columns(cells, _) returned laid_out {
+    result.ends_with(laid_out)
+      and cells.size == 1 + model.rounds.size
+      and every at, round in model.rounds {
+        cells[1 + at].size == 3 and cells[1 + at][0] == round.name
+      }
+  }
+
   if model.rounds.is_empty() { return "" }
   var rows: List<List<Text>> = [["Round", "Results", "Sources off"]]
   for at, round in model.rounds {
@@ -187,7 +202,7 @@ fn source_section(model: Model, earlier: [Stage], found: Odds) -> Text {
   claim any columns(cells, _) returned laid_out {
     result.ends_with(laid_out)
       and cells.size == 1 + found.of_source.size
-      and any source_rows returned made { cells[1..] == made }
+      and any source_rows(_, given, _) returned made { given == earlier and cells[1..] == made }
   }
 
   var titles: List<Text> = ["Rank", "Source", "Before"]
@@ -308,6 +323,7 @@ fn arrow(move: Move) -> Text { "{move.before.percent()} -> {move.after.percent()
 fn next_swab_section(model: Model, every_point: [Finding], found: Odds, top: RowCount) -> Text {
   proved require found.follows_from(model.sources, evidence.tested_only(every_point))
 
+  claim before next_swab.rank(_, _, _, round) { round == max(model.rounds.size - 1, 0) }
   claim any next_swab.rank returned ranked {
     ranked.is_empty() or any columns(cells, _) returned laid_out {
       result.ends_with(laid_out) and cells.size == 1 + min(top, ranked.size)
