@@ -2,13 +2,14 @@
 //
 // Combinations are visited one at a time and never stored, so memory doesn't grow with their
 // number.
-part proofs/negatives, proofs/untested
+part proofs/negatives, proofs/off, proofs/untested
 
 import big { Nat }
 import ./chance { Chance }
 import ./combination { Combination, SourceCount, SourceIndex, includes }
 import ./evidence { Finding, all_ways, clean_ways, fit, fit_if_clean, fit_if_reached }
-import ./model { Route, Sources }
+import ./model { Model, Route, Sources }
+import ./swabs { Swab }
 
 // The prior chance of a combination among the first `count` sources, times a fixed denominator.
 pub spec fn prior_of(sources: Sources, count: Int, present: Combination) -> Int {
