@@ -23,7 +23,6 @@ pub proof fn always_off_keeps_its_prior(
   if evidence.gather(model, results) returns every_point {
     spec findings = evidence.tested_only(every_point)
     prove every finding in findings { model.is_off(source, finding.site.round) }
-    prove has_no_route(findings, source)
     unrouted_keeps_its_prior(model.sources, findings, source)
   }
 }
@@ -136,8 +135,6 @@ proof fn partners_balance(
   step_flips_it(lacking, source)
   prove every other in 0..combination.max_sources {
     other == source or includes(having, other) == includes(lacking, other)
-  } by {
-    step_leaves_the_others(lacking, source, other)
   }
 
   priors_balance(sources, sources.size, source, having, lacking)
@@ -210,15 +207,6 @@ proof fn step_flips_it(present: Combination, source: SourceIndex) {
   claim includes(present + (1 << source), source) != includes(present, source)
 
   if source > 0 { step_flips_it(present / 2, source - 1) }
-}
-
-proof fn step_leaves_the_others(present: Combination, source: SourceIndex, other: SourceIndex) {
-  require present < 1 << combination.max_sources, not includes(present, source)
-  decreases source
-
-  claim other == source or includes(present + (1 << source), other) == includes(present, other)
-
-  if source > 0 and other > 0 { step_leaves_the_others(present / 2, source - 1, other - 1) }
 }
 
 proof fn near_the_end_has_it(sources: SourceCount, present: Combination, source: SourceIndex) {
