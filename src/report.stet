@@ -41,7 +41,10 @@ pub fn write(model: Model, every_point: [Finding], detail: Detail) -> Report {
 
   // Nothing is cut on its way to a table.
   claim any positive_section(tested) returned _ { tested == evidence.tested_only(every_point) }
-  claim any round_section(_, tested) returned _ { tested == evidence.tested_only(every_point) }
+  claim any round_section(used, tested) returned _ {
+    used == model and tested == evidence.tested_only(every_point)
+  }
+
   claim before source_section(_, columns_given, _) {
     any stages.earlier(used, tested) returned made {
       made == columns_given and used == model and tested == evidence.tested_only(every_point)
