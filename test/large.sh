@@ -24,6 +24,19 @@ test ! -s notice
 test "$(grep -c '[0-9]/[0-9]' report)" = $((12 + 4096))
 sort -r results | "$PROGRAM" model - --top 4096 | cmp - report
 
+# The same swabs over 20 rounds, in all of which the last source is off.
+awk '{ print $0 " in day " (NR * 7 % 20) }' results > by_round
+{
+  seq -f 'round: day %g' 0 19
+  cat model
+  echo 'off from: day 0'
+} > with_rounds
+"$PROGRAM" with_rounds by_round > report
+test "$(grep -o 'After day' report | wc -l)" -eq 19
+test "$(grep '^ *[0-9]*  s11 ' report | grep -o ' 14\.00%' | wc -l)" -eq 21
+grep -q '^  s11  *7/50$' report
+sort -r by_round | "$PROGRAM" with_rounds - | cmp - report
+
 generate 16 1
 "$PROGRAM" model results > report 2> notice
 test ! -s notice
