@@ -21,7 +21,8 @@ None.
 - Two swabs of one point in one round see the same residue, and only the test's errors differ
   between them. A model with no rounds is one run.
 - With rounds, each point's results are weighed and shown round by round, in the positives, the
-  moves, the false-alarm warning and the impossible set. The model's order is by point, then by round.
+  moves, the false-alarm warning and the impossible set. The model's order is by point, then by
+  round.
 - The report's second line counts every swab, and each point once, in however many rounds.
 - A round is swabbed if it has a positive or a negative. An `untested` line doesn't make it so, but
   any round that the line names has to be declared.
