@@ -1,7 +1,12 @@
 # Notes
 
 ## Open questions about the spec
-None.
+- Should a report `--as-of` a round name a point that read positive only in later rounds? The ticket
+  stops the report at that round, but rule 9 outranks it. So one line under `As of` names such
+  points, and they're still not weighed.
+- Should it be flagged if only the later swabs make the results impossible? For now it isn't, and
+  the earlier ones are ranked. Rule 6 is taken to be about the results that are weighed, since rule
+  13 asks for the odds from those alone.
 
 ## Rules that must always hold
 1. A source's odds are exact, and count every combination that it's in, alone or with others.
@@ -16,6 +21,8 @@ None.
 10. If an explanation that isn't listed ties with one that is, the report says so.
 11. Swabs from different rounds never count as repeats of each other.
 12. A source that was off in every swabbed round keeps exactly its prior chance.
+13. A source's Now as of a round is exactly its chance from that round's swabs and the earlier ones.
+14. Without `--as-of`, every round is weighed, and the option leaves no trace in the report.
 
 ## Other rules that a user would notice
 - Two swabs of one point in one round see the same residue, and only the test's errors differ
@@ -23,9 +30,15 @@ None.
 - With rounds, each point's results are weighed and shown round by round, in the positives, the
   moves, the false-alarm warning and the impossible set. The model's order is by point, then by
   round.
-- The report's second line counts every swab, and each point once, in however many rounds.
+- The report's second line counts every swab that's weighed, and each point once, in however many
+  rounds.
 - A round is swabbed if it has a positive or a negative. An `untested` line doesn't make it so, but
   any round that the line names has to be declared.
+- `--as-of` takes a round's name as the report spells it, in any case or spacing. A # there begins
+  no comment, so `run #2` is refused. A bad line in either file is refused before a bad name is.
+- A point is named as positive only in later rounds if it has a positive there and none that's
+  weighed. Each is named once, in the model's order, whatever `--top` is, and even if the results
+  are impossible.
 - ROUNDS comes before the warning about error rates.
 - No two `off` lines of a source may cover the same round.
 - For "moved the odds most", a point's results are weighed as if they had come first and as if they
@@ -58,7 +71,7 @@ None.
 - A chance that would round to 0% or 100%, and isn't exactly that, is shown as <0.01% or >99.99%.
 - A point that was already swabbed may be recommended again. A swab worth less than half a billionth
   of a bit is never recommended, so there may be no recommendation. With rounds, that speaks only
-  of the last round declared.
+  of the last round declared, or of the one given to `--as-of`.
 - For impossible results, the report names one set of points whose results can't all be true, and
   from which no point can be dropped. There may be others.
 - The report warns if a test in use has error rates that add up to 100% or more.
