@@ -176,6 +176,12 @@ pub fn tested_only(findings: [Finding]) -> List<Finding> {
   findings.filter(finding => not finding.tally.is_untested())
 }
 
+// The findings of this round and the earlier ones. If there's none, they're all kept.
+pub fn as_of(findings: [Finding], round: Size?) -> List<Finding> {
+  last = round else return findings
+  findings.filter(finding => finding.site.round <= last)
+}
+
 // An untested point fits every combination equally, so leaving it out changes no odds.
 pub proof fn untested_is_no_evidence(point: Point, one: Combination, other: Combination) {
   claim fit(point, Tally {}, one) == fit(point, Tally {}, other)

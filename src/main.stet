@@ -57,7 +57,7 @@ fn run(options: Options) -> u8 {
   }
 
   // It's made from the model and all of the results that were read, with the options as given.
-  claim before report.write(reported, every_point, asked) {
+  claim before report.write(reported, every_point, _, asked) {
     read_and_parse<Model> returned reported
       and (any evidence.gather(used, counted) returned gathered {
         gathered == every_point
@@ -84,7 +84,7 @@ fn run(options: Options) -> u8 {
   }
 
   detail = report.Detail { top: options.top, has_fractions: not options.brief }
-  written = report.write(model, evidence.gather(model, results), detail)
+  written = report.write(model, evidence.gather(model, results), none, detail)
   io.write_stdout(written.text) catch e {
     fail Failure { exit_code: exit_output_lost, message: "the report is incomplete: {e}" }
   }

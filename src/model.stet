@@ -46,6 +46,12 @@ pub data Model { allergen: Text, sources: Sources, points: List<Point>, rounds: 
 // A model that declares no rounds has just the one, with no name.
 pub fn Model.round_count(self) -> Size { max(@rounds.size, 1) }
 
+// The model without the rounds that follow this one. If there's none, it keeps them all.
+pub fn Model.as_of(self, round: Size?) -> Model {
+  last = round else return self
+  Model { ..self, rounds: @rounds[..last + 1] }
+}
+
 // A point in a round, by their positions in the model. Only swabs of one site share a truth.
 pub data Site { point: Size, round: Size = 0 }
 

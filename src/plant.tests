@@ -72,6 +72,19 @@ pub fn Plant.in_rounds(self, seed: u64, rounds: Int) -> Plant {
   plant
 }
 
+// The plant as if its files had been cut by hand, to leave out the rounds after this one.
+pub fn Plant.cut_after(self, last: Int) -> Plant {
+  Plant {
+    sources: @sources.map(source => Suspect {
+      ..source,
+      off: source.off.filter(round => round <= last),
+    }),
+    points: @points,
+    rounds: last + 1,
+    taken: @taken.filter(swab => swab.place.round <= last),
+  }
+}
+
 // A plant with no rounds is run once.
 pub fn Plant.runs(self) -> Int { max(@rounds, 1) }
 

@@ -30,45 +30,49 @@ pub const caution = """
 
   """
 
-// `every_point` has a finding for each of the model's points, in each round.
-pub fn write(model: Model, every_point: [Finding], detail: Detail) -> Report {
+// `every_point` has a finding for each of the model's points, in each round. If `as_of` is the
+// position of a round, the later ones aren't weighed.
+pub fn write(model: Model, every_point: [Finding], as_of: Size?, detail: Detail) -> Report {
+  spec weighable = evidence.as_of(every_point, as_of)
+  spec swabbed = evidence.tested_only(weighable)
   claim result.text.ends_with(caution)
   claim result.is_impossible == every present in 0..(1 << model.sources.size) {
-    odds.weight_of(model.sources, evidence.tested_only(every_point), present) == 0
+    odds.weight_of(model.sources, swabbed, present) == 0
   }
 
   claim if result.is_impossible { analysis never called }
 
   // Nothing is cut on its way to a table.
-  claim any positive_section(tested) returned _ { tested == evidence.tested_only(every_point) }
+  claim any positive_section(tested) returned _ { tested == swabbed }
   claim any round_section(used, tested) returned _ {
-    used == model and tested == evidence.tested_only(every_point)
+    used == model.as_of(as_of) and tested == swabbed
   }
 
   claim before source_section(_, columns_given, _) {
     any stages.earlier(used, tested) returned made {
-      made == columns_given and used == model and tested == evidence.tested_only(every_point)
+      made == columns_given and used == model.as_of(as_of) and tested == swabbed
     }
   }
 
-  claim before influence_section(_, tested, _, top) {
-    tested == evidence.tested_only(every_point) and top == detail.top
-  }
+  claim before influence_section(_, tested, _, top) { tested == swabbed and top == detail.top }
 
-  claim before next_swab_section(_, points, _, top) { points == every_point and top == detail.top }
+  claim before next_swab_section(_, points, _, top) { points == weighable and top == detail.top }
 
-  findings = evidence.tested_only(every_point)
+  model_then = model.as_of(as_of)
+  points_then = evidence.as_of(every_point, as_of)
+  findings = evidence.tested_only(points_then)
   weighed = odds.weigh(model.sources, findings)
   body = if weighed is some(found) {
-    analysis(model, every_point, found, detail)
+    analysis(model_then, points_then, found, detail)
   } else {
     impossibility(model, findings)
   }
 
   Report {
     text: summary(model, findings)
+      + later_note(model, every_point, as_of)
       + positive_section(findings)
-      + round_section(model, findings)
+      + round_section(model_then, findings)
       + test_warning(model)
       + body
       + caution,
@@ -80,13 +84,16 @@ pub proof fn report_ignores_order(
   model: Model,
   results: [Swab],
   reordered: [Swab],
+  as_of: Size?,
   detail: Detail,
 ) {
   require is_permutation(results, reordered)
 
   claim if evidence.gather(model, results) returns findings {
     if evidence.gather(model, reordered) returns same {
-      if write(model, findings, detail) returns written { write(model, same, detail) == written }
+      if write(model, findings, as_of, detail) returns written {
+        write(model, same, as_of, detail) == written
+      }
     }
   }
 
@@ -101,6 +108,14 @@ fn summary(model: Model, findings: [Finding]) -> Text {
   points = model.points.size.with_noun("point", "points")
   "Looking for {model.allergen}: {sources}, in {combinations} combinations\n"
     + "Swabs: {positives} positive and {negatives} negative, at {swabbed.size} of {points}\n"
+}
+
+// Says what wasn't weighed.
+fn later_note(model: Model, every_point: [Finding], as_of: Size?) -> Text {
+  last = as_of else return ""
+  later = total_of(every_point.filter(finding => finding.site.round > last))
+  count = (later.positives + later.negatives).with_noun("later swab", "later swabs")
+  "As of {model.rounds[last].name}: {count} not weighed\n"
 }
 
 fn total_of(findings: [Finding]) -> Tally {

@@ -4,10 +4,10 @@ import ./model_file
 import ./plant { Case, Place, Plant, Spot, Suspect, Taken, chance_of, doubt }
 import ./ratio { Ratio }
 
-fn report_on(plant: Plant, top: RowCount) -> Report {
+fn report_on(plant: Plant, top: RowCount, as_of: Size? = none) -> Report {
   model = model_file.parse(plant.model_text())
   results = swabs.parse(plant.results_text(), model)
-  write(model, evidence.gather(model, results), Detail { top, has_fractions: true })
+  write(model, evidence.gather(model, results), as_of, Detail { top, has_fractions: true })
 }
 
 // The rows of the tables under a heading, with " | " between their cells. Only a table has two
@@ -317,6 +317,35 @@ test "so does the report on a random plant with rounds" (seed: u64) { check_rand
 test "and the reports on the first 300 of those" {
   set_time_limit(120s)
   for seed in 0..300 { check_random_rounds(u64(seed)) }
+}
+
+fn check_as_of(plant: Plant, last: Size, top: RowCount) {
+  cut = plant.cut_after(last)
+  is_possible = check_report(cut, top)
+  later = plant.taken.size - cut.taken.size
+  note = "As of r{last}: {later} later swab{if later == 1 { "" } else { "s" }} not weighed"
+
+  by_hand = report_on(cut, top).text.lines().map(line => "{line}\n")
+  expect report_on(plant, top, as_of: last) == Report {
+    text: "{by_hand[..2].join("")}{note}\n{by_hand[2..].join("")}",
+    is_impossible: not is_possible,
+  }
+}
+
+fn check_random_as_of(seed: u64) {
+  var rng = random.new(seed)
+  plant = Plant.random(rng.next(), 1 + rng.below(4), 1 + rng.below(5))
+    .in_rounds(rng.next(), 1 + rng.below(5))
+  check_as_of(plant, rng.below(plant.rounds), 1 + rng.below(9))
+}
+
+test "a report as of a round is the slow model's for files cut there, with a note" (seed: u64) {
+  check_random_as_of(seed)
+}
+
+test "and so are the first 300 of those" {
+  set_time_limit(120s)
+  for seed in 0..300 { check_random_as_of(u64(seed)) }
 }
 
 // These seeds give plants with a swab at every point.
