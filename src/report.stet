@@ -116,6 +116,20 @@ fn later_note(model: Model, every_point: [Finding], as_of: Size?) -> Text {
   later = total_of(every_point.filter(finding => finding.site.round > last))
   count = (later.positives + later.negatives).with_noun("later swab", "later swabs")
   "As of {model.rounds[last].name}: {count} not weighed\n"
+    + later_positives(model, every_point, last)
+}
+
+// The tables stop at `last`, but no point that read positive may go unnamed.
+fn later_positives(model: Model, every_point: [Finding], last: Size) -> Text {
+  positives =
+    every_point.filter(finding => finding.tally.positives > 0).map(finding => finding.site)
+  var names = List<Text>()
+  for at, point in model.points {
+    is_listed = positives.any(site => site.point == at and site.round <= last)
+    if positives.any(site => site.point == at) and not is_listed { names.push(point.name) }
+  }
+
+  if names.is_empty() { "" } else { "Positive only in later rounds: {names.join(", ")}\n" }
 }
 
 fn total_of(findings: [Finding]) -> Tally {

@@ -319,11 +319,21 @@ test "and the reports on the first 300 of those" {
   for seed in 0..300 { check_random_rounds(u64(seed)) }
 }
 
+fn positive_points(plant: Plant) -> List<Text> {
+  swabbed_points(plant)
+    .filter(point => plant.taken.any(swab => swab.place.point == point and swab.is_positive))
+    .map(point => "p{point}")
+}
+
 fn check_as_of(plant: Plant, last: Size, top: RowCount) {
   cut = plant.cut_after(last)
   is_possible = check_report(cut, top)
   later = plant.taken.size - cut.taken.size
-  note = "As of r{last}: {later} later swab{if later == 1 { "" } else { "s" }} not weighed"
+  var note = "As of r{last}: {later} later swab{if later == 1 { "" } else { "s" }} not weighed"
+  unlisted = positive_points(plant).filter(name => not positive_points(cut).has(name))
+  if not unlisted.is_empty() {
+    note.add("\nPositive only in later rounds: {unlisted.join(", ")}")
+  }
 
   by_hand = report_on(cut, top).text.lines().map(line => "{line}\n")
   expect report_on(plant, top, as_of: last) == Report {
