@@ -5,7 +5,7 @@ import system
 import ./combination
 import ./entries { Mistake }
 import ./evidence
-import ./model { Model }
+import ./model { Model, find_round }
 import ./model_file
 import ./report
 import ./swabs { Swab }
@@ -16,10 +16,15 @@ data Options {
   results: cli.FileOrDash?,  // a line for each swab, such as "mixer: positive"; - is standard input
   top: report.RowCount = 5,  // how many explanations and points to list
   brief: Bool,               // leave out the exact fractions
+  as_of: cli.AnyText?,       // weigh only this round and the earlier ones
 }
 
 Options is cli.Cli {
-  model as "MODEL", results as "RESULTS", top as "-n --top N", brief as "-b --brief"
+  model as "MODEL",
+  results as "RESULTS",
+  top as "-n --top N",
+  brief as "-b --brief",
+  as_of as "--as-of ROUND"
 }
 
 const exit_impossible: u8 = 1
@@ -46,6 +51,13 @@ fn read_and_parse<T: Owned>(path: Path?, name: Str, parse: fn(Str) -> T fails Mi
   text = contents.utf8()
     else fail bad_input(name, Mistake { line_number: none, message: "it isn't UTF-8 text" })
   parse(text) catch mistake { fail bad_input(name, mistake) }
+}
+
+fn round_named(name: Str, model: Model) -> Size {
+  find_round(model.rounds, name) else fail Failure {
+    exit_code: exit_bad_input,
+    message: "--as-of: the model has no round named \"{name}\"",
+  }
 }
 
 fn run(options: Options) -> u8 {
@@ -78,13 +90,14 @@ fn run(options: Options) -> u8 {
     []
   }
 
+  as_of = if options.as_of is some(name) { round_named(name.text(), model) } else { none }
   if model.sources.size > quick_source_count {
     combinations = combination.count(model.sources.size).with_commas()
     io.print_error("swabs: weighing {combinations} combinations; each source doubles the time")
   }
 
   detail = report.Detail { top: options.top, has_fractions: not options.brief }
-  written = report.write(model, evidence.gather(model, results), none, detail)
+  written = report.write(model, evidence.gather(model, results), as_of, detail)
   io.write_stdout(written.text) catch e {
     fail Failure { exit_code: exit_output_lost, message: "the report is incomplete: {e}" }
   }

@@ -276,6 +276,22 @@ test "the printed fractions match the slow model" (world: World) with scenarios 
   })
 }
 
+test "so do those as of Monday, whatever Tuesday's swabs say" (drawn: World) with scenarios {
+  world = World { ..drawn, has_rounds: true }
+  known = world.taken.filter(swab => swab.day is :monday)
+  with_model(world.model_text(), () => {
+    outcome = run_command("model - --as-of monday", input: world.results_text(world.taken))
+    if world.joint(known).sum() == 0 {
+      expect outcome.exit_code == 1
+      return
+    }
+
+    for source, fraction in world.source_fractions(known) {
+      expect outcome.stdout.contains("\n  s{source}  {fraction}\n")
+    }
+  })
+}
+
 test "even with every source ruled out, no product is called safe" with scenarios {
   with_model(two_sources, () => {
     printed = run_on("mixer: negative\npacker: negative\noffice: negative").stdout
@@ -532,6 +548,168 @@ test "an off line is refused under a commented-out source, or if it overlaps ano
     write_file("model", head + "\n  off in: Tuesday\n  off from: Monday\n")
     expect run_on("mixer: positive in Monday\n")
       == refused(`model:9: this source is already off in "Tuesday"`)
+  })
+}
+
+const expected_as_of_monday: Str = embed "../test/as_of_monday.out"
+
+test "as of Monday, the report has Monday's odds and Monday's next swab" with scenarios {
+  set_time_limit(120s)
+  with_model(two_rounds_model, () => {
+    write_file("results", two_rounds_results)
+    expect run_command("model results --as-of Monday --brief")
+      == CommandResult { stdout: expected_as_of_monday }
+  })
+}
+
+const three_rounds = """
+  allergen: sesame
+  test strip: false positive 2%, false negative 10%
+  round: Monday
+  round: Tuesday 06:00
+  round: Wednesday
+  point scale: strip
+  point mixer: strip
+  point wrapper: strip
+  source rework bin: 20%
+    reaches mixer: 80%
+    reaches wrapper: 40%
+    off in: Tuesday 06:00
+  source shared scoop: 10%
+    reaches scale: 90%
+    reaches mixer: 50%
+    off from: Wednesday
+  """
+
+const three_rounds_results = """
+  wrapper: negative in Wednesday
+  mixer: negative in Tuesday 06:00
+  scale: untested in Wednesday
+  mixer: positive in Monday
+  wrapper: negative in Monday
+  """
+
+const expected_as_of_middle: Str = embed "../test/as_of_middle.out"
+
+test "--as-of matches a round's name as the files do" with scenarios {
+  name =
+    each("tuesday  06:00", " TUESDAY\t06:00 ", "Tues\u{200b}day\u{a0}06:00", "Tuesday\u{feff}06:00")
+  with_model(three_rounds, () => {
+    expect run_command("model - --as-of '{name}' --top 2", input: three_rounds_results)
+      == CommandResult { stdout: expected_as_of_middle }
+  })
+}
+
+test "--as-of takes a round whose name looks like an option" with scenarios {
+  with_model(three_rounds + "\nround: -night", () => {
+    expect run_command("model --as-of -night").stdout.contains("\nAs of -night: 0 later swabs")
+  })
+}
+
+const expected_as_of_last: Str = embed "../test/as_of_last.out"
+
+test "as of the last round, every swab is weighed" with scenarios {
+  with_model(three_rounds, () => {
+    write_file("results", three_rounds_results)
+    expect run_command("model results --as-of Wednesday --brief")
+      == CommandResult { stdout: expected_as_of_last }
+  })
+}
+
+const expected_as_of_no_results: Str = embed "../test/as_of_no_results.out"
+
+test "--as-of chooses a first swab in a round that isn't the last declared" with scenarios {
+  with_model(three_rounds, () => {
+    expect run_command("model --as-of 'Tuesday 06:00' --brief")
+      == CommandResult { stdout: expected_as_of_no_results }
+  })
+}
+
+const expected_as_of_impossible: Str = embed "../test/as_of_impossible.out"
+
+test "results are flagged as of the round that made them impossible, and not before"
+    with scenarios {
+  model_text = """
+    allergen: sesame
+    test lab: false positive 0%, false negative 5%
+    round: first
+    round: second
+    round: third
+    point mixer: lab
+    point wrapper: lab
+    source rework bin: 20%
+      reaches mixer: 80%
+      reaches wrapper: 40%
+      off from: second
+    """
+  results = """
+    mixer: positive in first
+    mixer: positive in second
+    mixer: negative in third
+    wrapper: negative in third
+    """
+  with_model(model_text, () => {
+    write_file("results", results)
+    expect run_command("model results --as-of second --brief")
+      == CommandResult { exit_code: 1, stdout: expected_as_of_impossible }
+
+    earlier = run_command("model results --as-of first")
+    expect earlier.exit_code == 0 and earlier.stdout.contains("rework bin  20.00%  100%\n")
+  })
+}
+
+test "a point that read positive only in later rounds is named, but not weighed" with scenarios {
+  later = """
+    wrapper: positive in Wednesday
+    mixer: positive in Wednesday
+    scale: positive in Wednesday
+    wrapper: positive in Wednesday
+    """
+  expected = expected_as_of_middle.replace(
+    "1 later swab not weighed\n",
+    "5 later swabs not weighed\nPositive only in later rounds: scale, wrapper\n",
+  )
+  with_model(three_rounds, () => {
+    write_file("results", "{later}\n{three_rounds_results}")
+    expect run_command("model results --as-of 'Tuesday 06:00' --top 2")
+      == CommandResult { stdout: expected }
+  })
+}
+
+test "--as-of refuses a name that's no round's, even if the model has none" with scenarios {
+  name = each("Thursday", "Tuesday", "Monday #2", "")
+  with_model(three_rounds, () => {
+    write_file("results", three_rounds_results)
+    expect run_command("model results --as-of '{name}'")
+      == refused("--as-of: the model has no round named \"{name}\"")
+
+    write_file(
+      "model",
+      """
+        allergen: sesame
+        test strip: false positive 2%, false negative 10%
+        point mixer: strip
+        source rework bin: 20%
+          reaches mixer: 80%
+        """,
+    )
+    write_file("results", "mixer: negative\n")
+    expect run_command("model results --as-of Monday")
+      == refused(`--as-of: the model has no round named "Monday"`)
+  })
+}
+
+test "a bad line is refused even in a round that isn't weighed" with scenarios {
+  with_model(three_rounds, () => {
+    write_file("results", "mixer: positive in Monday\nwraper: negative in Wednesday\n")
+    expect run_command("model results --as-of {each("Monday", "Thursday")}")
+      == refused(`results:2: the model has no point named "wraper"`)
+  })
+}
+
+test "the help shows --as-of" with scenarios {
+  with_model(three_rounds, () => {
+    expect run_command("--help").stdout.contains("--as-of ROUND  weigh only this round")
   })
 }
 

@@ -78,9 +78,11 @@ pub fn Model.point_at(self, site: Site) -> Point {
 }
 
 // A name as it's compared: without its case, or any invisible characters that were pasted with it.
-// Those stay in the name that's printed, since some scripts need them.
+// Those stay in the name that's printed, since some scripts need them. A byte-order mark counts as
+// a space, as it does anywhere in a file.
 pub fn name_key(name: Str) -> Text {
-  visible = unicode.split_where(name, c => unicode.is_default_ignorable(c)).join("")
+  spaced = name.replace("\u{feff}", " ")
+  visible = unicode.split_where(spaced, c => unicode.is_default_ignorable(c)).join("")
   unicode.name_key(unicode.words(visible).join(" "))
 }
 
