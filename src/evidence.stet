@@ -178,6 +178,12 @@ pub fn tested_only(findings: [Finding]) -> List<Finding> {
 
 // The findings of this round and the earlier ones. If there's none, they're all kept.
 pub fn as_of(findings: [Finding], round: Size?) -> List<Finding> {
+  claim if round is some(last) {
+    result == findings.filter(finding => finding.site.round <= last)
+  } else {
+    result == findings
+  }
+
   last = round else return findings
   findings.filter(finding => finding.site.round <= last)
 }

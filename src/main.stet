@@ -69,7 +69,7 @@ fn run(options: Options) -> u8 {
   }
 
   // It's made from the model and all of the results that were read, with the options as given.
-  claim before report.write(reported, every_point, _, asked) {
+  claim before report.write(reported, every_point, last_round, asked) {
     read_and_parse<Model> returned reported
       and (any evidence.gather(used, counted) returned gathered {
         gathered == every_point
@@ -81,6 +81,11 @@ fn run(options: Options) -> u8 {
           }
       })
       and asked == report.Detail { top: options.top, has_fractions: not options.brief }
+      and if options.as_of is some(name) {
+        last_round is not none and last_round == find_round(reported.rounds, name.text())
+      } else {
+        last_round is none
+      }
   }
 
   model = read_and_parse(options.model.path(), options.model.text(), model_file.parse)

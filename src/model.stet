@@ -48,6 +48,9 @@ pub fn Model.round_count(self) -> Size { max(@rounds.size, 1) }
 
 // The model without the rounds that follow this one. If there's none, it keeps them all.
 pub fn Model.as_of(self, round: Size?) -> Model {
+  claim result.sources == @sources and result.points == @points
+  claim result.rounds == if round is some(last) { @rounds[..last + 1] } else { @rounds }
+
   last = round else return self
   Model { ..self, rounds: @rounds[..last + 1] }
 }

@@ -42,7 +42,16 @@ pub fn write(model: Model, every_point: [Finding], as_of: Size?, detail: Detail)
 
   claim if result.is_impossible { analysis never called }
 
-  // Nothing is cut on its way to a table.
+  // Each source's Now comes from the rounds that are weighed, and the next swab is in the last.
+  claim result.is_impossible or any source_section(shown, _, now) returned _ {
+    shown.sources == model.sources and now.follows_from(model.sources, swabbed)
+  }
+
+  claim before next_swab.rank(_, _, _, round) {
+    round == (as_of else max(model.rounds.size - 1, 0))
+  }
+
+  // Nothing else is cut on its way to a table.
   claim any positive_section(tested) returned _ { tested == swabbed }
   claim any round_section(used, tested) returned _ {
     used == model.as_of(as_of) and tested == swabbed
@@ -234,7 +243,9 @@ fn source_section(model: Model, earlier: [Stage], found: Odds) -> Text {
   claim any columns(cells, _) returned laid_out {
     result.ends_with(laid_out)
       and cells.size == 1 + found.of_source.size
-      and any source_rows(_, given, _) returned made { given == earlier and cells[1..] == made }
+      and any source_rows(sources, given, now) returned made {
+        sources == model.sources and given == earlier and now == found and cells[1..] == made
+      }
   }
 
   var titles: List<Text> = ["Rank", "Source", "Before"]

@@ -8,20 +8,23 @@ part of odds
 pub proof fn always_off_keeps_its_prior(
   model: Model,
   results: [Swab],
+  as_of: Size?,
   found: Odds,
   source: SourceIndex,
 ) {
   require source < model.sources.size
-  require every swab in results { model.is_off(source, swab.site.round) }
+  require every swab in results {
+    model.is_off(source, swab.site.round) or (as_of is some(last) and swab.site.round > last)
+  }
 
   claim if evidence.gather(model, results) returns every_point {
-    if found.follows_from(model.sources, evidence.tested_only(every_point)) {
+    if found.follows_from(model.sources, evidence.tested_only(evidence.as_of(every_point, as_of))) {
       found.of_source[source].equals(model.sources[source].prior)
     }
   }
 
   if evidence.gather(model, results) returns every_point {
-    spec findings = evidence.tested_only(every_point)
+    spec findings = evidence.tested_only(evidence.as_of(every_point, as_of))
     prove every finding in findings { model.is_off(source, finding.site.round) }
     unrouted_keeps_its_prior(model.sources, findings, source)
   }
