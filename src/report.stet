@@ -51,6 +51,11 @@ pub fn write(model: Model, every_point: [Finding], as_of: Size?, detail: Detail)
     round == (as_of else max(model.rounds.size - 1, 0))
   }
 
+  // The note under the summary is drawn from every round.
+  claim as_of is none or any later_positives(used, points, last) returned _ {
+    used == model and points == every_point and as_of == last
+  }
+
   // Nothing else is cut on its way to a table.
   claim any positive_section(tested) returned _ { tested == swabbed }
   claim any round_section(used, tested) returned _ {
@@ -124,12 +129,22 @@ fn later_note(model: Model, every_point: [Finding], as_of: Size?) -> Text {
   last = as_of else return ""
   later = total_of(every_point.filter(finding => finding.site.round > last))
   count = (later.positives + later.negatives).with_noun("later swab", "later swabs")
-  "As of {model.rounds[last].name}: {count} not weighed\n"
-    + later_positives(model, every_point, last)
+  var text = "As of {model.rounds[last].name}: {count} not weighed\n"
+  names = later_positives(model, every_point, last)
+  if not names.is_empty() {
+    text += "Positive only in later rounds: {names.join(", ")}\n"
+  }
+
+  text
 }
 
 // The tables stop at `last`, but no point that read positive may go unnamed.
-fn later_positives(model: Model, every_point: [Finding], last: Size) -> Text {
+fn later_positives(model: Model, every_point: [Finding], last: Size) -> List<Text> {
+  claim every at, point in model.points {
+    spec positives = every_point.filter(one => one.site.point == at and one.tally.positives > 0)
+    positives.is_empty() or positives.any(one => one.site.round <= last) or result.has(point.name)
+  }
+
   positives =
     every_point.filter(finding => finding.tally.positives > 0).map(finding => finding.site)
   var names = List<Text>()
@@ -138,7 +153,7 @@ fn later_positives(model: Model, every_point: [Finding], last: Size) -> Text {
     if positives.any(site => site.point == at) and not is_listed { names.push(point.name) }
   }
 
-  if names.is_empty() { "" } else { "Positive only in later rounds: {names.join(", ")}\n" }
+  names
 }
 
 fn total_of(findings: [Finding]) -> Tally {
