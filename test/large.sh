@@ -37,6 +37,18 @@ test "$(grep '^ *[0-9]*  s11 ' report | grep -o ' 14\.00%' | wc -l)" -eq 21
 grep -q '^  s11  *7/50$' report
 sort -r by_round | "$PROGRAM" with_rounds - | cmp - report
 
+# As of day 9, the report is the one for files that were cut there by hand, with a note.
+"$PROGRAM" with_rounds by_round --as-of 'day 9' > report
+grep -v 'day 1[0-9]$' with_rounds > cut_model
+grep -v 'day 1[0-9]$' by_round | "$PROGRAM" cut_model - > by_hand
+sed '3,4d' report | cmp - by_hand
+test "$(sed -n 3p report)" = 'As of day 9: 40 later swabs not weighed'
+
+# Between them, the note and the table of positives name every point that read positive.
+for point in $(grep positive results | cut -d: -f1); do
+  grep -Eq "^Positive only in later rounds:.* $point(,|\$)|^  $point \(.* positive" report
+done
+
 generate 16 1
 "$PROGRAM" model results > report 2> notice
 test ! -s notice
