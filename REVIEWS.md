@@ -78,3 +78,81 @@ a team, and exits with 0. They're worst first, and each adds to this model:
 
 One harmless mismatch: NOTES.md says that invisible characters count as nothing in a name, but a
 mark of direction, such as U+200E, is refused as a control character. The tests expect that.
+
+## 2027-01-09, of 02b26e2: a second look
+
+The code is the same as above. Two more bugs: one of speed, and a small one in matching names. No
+wrong odds, panic or lost swab was found.
+
+### What was tried
+- 1,500 random plants against a separate model in exact fractions, on the sources' Now, the next
+  swab, its bits and the exit code. They had up to nine sources, or hundreds of repeats at a point
+  and chances too small for a float. Rounds were declared among the sources and their `off` lines.
+  All agreed.
+- About 40 odd inputs: names in other scripts, rounds with `in` in their names, line separators in
+  comments, UTF-16, repeated options, a slow pipe, a folder, and closed input and output.
+- The times for impossible results, for long decimals and for `--top 4096`. Long decimals add to the
+  first review's bug: 12 sources that each reach 40 points, all swabbed in 5 rounds, took 8 s with
+  routes in whole percents. With routes such as `0.304347826086957`, from a spreadsheet, it's 133 s.
+
+### Bug 1: impossible results take minutes to be flagged
+**Input.** The example plant, swabbed daily for 120 days, with a lab test that gives no false
+positives. On the last day the bagel line is off, yet the air vent, which nothing else reaches,
+reads positive:
+
+    { seq -f 'round: day %g' 120
+      sed -e 's/positive 0.5%/positive 0%/' -e '/^source bagel/a off from: day 120' \
+        examples/sesame.model
+    } > tmp/off.model
+    for day in $(seq 120); do
+      sed -n "s/^point \(.*\):.*/\1: negative in day $day/p" examples/sesame.model
+    done | sed '/^air vent.* 120$/s/negative/positive/' > tmp/off.results
+    tmp/main tmp/off.model tmp/off.results
+
+**Right answer.** Exit 1, naming `air vent (day 120)`, in seconds. That one swab is impossible by
+itself, and there's nothing to rank. A plain Python script tried all 4,096 combinations and narrowed
+the results to that swab in 0.7 s.
+
+**What happened.** It gave that answer after 223 s, with no notice. This is separate from the first
+review's bug, as none of the odds' tables are made. It's slower than the whole ranking for the same
+files with that swab negative, which took 107 s. It also depends on the order of the `point` lines:
+with the air vent declared first, it took 26 s. Up to three runs shared four cores.
+
+| Rounds | swabs | The script |
+|-|-|-|
+| 30 | 15 s | 0.2 s |
+| 60 | 56 s | 0.4 s |
+| 120 | 223 s | 0.7 s |
+| 180 | 509 s | 1.1 s |
+
+### Bug 2, small: Turkish names don't match in another case
+**Input.** Add `round: Salı` (Tuesday) to the first review's small model, and give `--as-of SALI`,
+or the result `mixer: positive in SALI`. Or declare `point İç bant`, and enter `iç bant: positive`.
+
+**Right answer.** A report. Each pair is one word in two cases. NOTES.md says that "names match
+whatever their case", and the ticket says so of `--as-of`.
+
+**What happened.** Exit 2, as in `the model has no round named "SALI"`. And `point Izgara` and
+`point ızgara` are accepted as two points, where `Grill` and `grill` are refused. German ß, Greek
+final sigma and accents typed as two characters all matched.
+
+### For the owner to decide
+These are documented too, and the first review didn't list them. Each exits with 0. Apart from the
+third, they add to its small model.
+
+1. **Should the false-alarm warning go by chance, and not by whether there's a route?** A positive
+   at the wrapper is warned of. Add `source unknown: 100%` with `reaches wrapper: 0.01%`, a
+   catch-all as README.md advises, and the warning goes. Yet the model still takes that positive to
+   be 99% a false alarm, and the report says so nowhere. README.md warns of this for a catch-all,
+   but a route of 0.01% from any source in the first explanation does the same.
+2. **Should a report with no rounds say that it takes all swabs to be from one run?** Enter
+   `mixer: positive # Monday`, `mixer: negative # Tuesday, after cleaning` and
+   `mixer: negative # Wednesday`. They count as repeats, and the rework bin gets 4.19%. As three
+   rounds, it gets 32.86%. Only README.md and NOTES.md give the assumption.
+3. **Should the warning cover every explanation of rank 1?** Two sources of 5% each reach a belt at
+   90%. One also reaches the mixer at 90%, and the other the wrapper. With 10% false positives, 5%
+   false negatives and a positive at all three points, they tie at 36.37%. Only the wrapper is
+   warned of. Swap the two sources in the file, and only the mixer is.
+4. **Should a # before a digit be refused in other values too?** This widens the first review's
+   first question. `allergen: Yellow #5` gives `Looking for Yellow`. `point mixer: strip #2` gets
+   the rates of `strip`, although no `strip #2` is declared.
