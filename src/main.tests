@@ -713,6 +713,62 @@ test "the help shows --as-of" with scenarios {
   })
 }
 
+const one_source = """
+  allergen: sesame
+  test strip: false positive 1%, false negative 5%
+  point mixer: strip
+  source rework bin: 10%
+    reaches mixer: 80%
+
+  """
+
+fn cut_short(place: Str) -> CommandResult {
+  refused("{place}: a # and a digit would cut this short; a space after the # makes it a comment")
+}
+
+test "two numbered runs are refused, and not counted as one" with scenarios {
+  with_model(one_source + "round: run #1\n", () => {
+    write_file("results", "mixer: positive in run #1\n" + "mixer: negative in run #2\n".repeat(2))
+    expect run_command("model results") == cut_short("model:6")
+
+    write_file("model", one_source + "round: Monday\n")
+    write_file("results", "mixer: positive in Monday\nmixer: negative in Monday #2\n")
+    expect run_command("model results") == cut_short("results:2")
+  })
+}
+
+test "so is a numbered test or allergen" with scenarios {
+  with_model(one_source.replace(": strip", ": strip #2"), () => {
+    expect run_command("model") == cut_short("model:3")
+
+    write_file("model", one_source.replace("sesame", "Yellow #5"))
+    expect run_command("model") == cut_short("model:1")
+  })
+}
+
+const expected_numbered_comments: Str = embed "../test/numbered_comments.out"
+
+test "a number in a point's name, or further into a comment, is accepted" with scenarios {
+  model_text = """
+    #1 line, after the refit
+    allergen: sesame
+    test strip: false positive 1%, false negative 5%
+    round: run 1  # 2 people on shift
+    round: run 2  #after the wet clean
+    point mixer #2: strip
+    source rework bin: 10%  # audit #4
+      reaches mixer #2: 80%
+    """
+  results = """
+    mixer #2: positive in run 1  # swab #2
+    mixer #2: negative in run 2
+    mixer #2: negative in run 2
+    """
+  with_model(model_text, () => {
+    expect run_on(results) == CommandResult { stdout: expected_numbered_comments }
+  })
+}
+
 test "a report that can't be written is an error" with scenarios {
   with_model(two_sources, () => {
     process = start_command("model")
