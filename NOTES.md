@@ -23,6 +23,7 @@
 12. A source that was off in every swabbed round keeps exactly its prior chance.
 13. A source's Now as of a round is exactly its chance from that round's swabs and the earlier ones.
 14. Without `--as-of`, every round is weighed, and the option leaves no trace in the report.
+15. A name such as `run #2` is never silently cut short.
 
 ## Other rules that a user would notice
 - Two swabs of one point in one round see the same residue, and only the test's errors differ
@@ -52,16 +53,19 @@
   So does a byte-order mark. Other invisible characters, such as a zero-width space, count as
   nothing in a name, but letters that only look alike, such as Latin and Cyrillic a, differ.
 - Only a round's name can have a colon. A point's can't begin with #, and a test's or a round's
-  can't contain one: `round: run #2` declares `run`. A round whose name is all invisible is unnamed.
+  can't contain one. A round whose name is all invisible is unnamed.
 - A model's keywords, such as `source`, are in lower case. A result's words, such as `positive` and
   `in`, may be in any case.
-- A # begins a comment at the start of a line, or after the colon.
+- A # begins a comment at the start of a line, or after the colon. An entry is refused if the first
+  # after its colon is directly before a digit of any script, or has only invisible characters
+  between them. Like a missing colon, that's reported before any mistake in what the file says.
 - Only a comment on a line of its own counts as a commented-out source, and a refusal names the
   nearest one. So an old `source` line can be kept as a comment above the new one, but not between
   that and its routes or `off` lines.
-- `# source gloves: 1` is a commented-out source, although a bare `1` is refused as a chance.
-- In the results, a # directly before a digit of any script is refused, even if the line is indented
-  or has no colon. In a model, or after a result, it begins a comment as usual.
+- `# source gloves: 1` is a commented-out source, although a bare `1` is refused as a chance. So
+  is `# source gloves: 10% #3`.
+- In the results, a line that begins with # and a digit of any script is refused, even if it's
+  indented or has no colon. In a model, such a line is a comment.
 - A bare number is a chance from 0 to 1, so `20` is refused. `01` is refused as `1` is.
 - A model needs at least one point and one source. Nothing in it may be declared twice.
 - A point has one test. Two identical result lines are two swabs.

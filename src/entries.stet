@@ -16,7 +16,8 @@ pub fn Entry.mistake(self, message: Str) -> Mistake {
 }
 
 // Leaves out blank lines. A # begins a comment at the start of a line or after the colon, so a name
-// such as "mixer #2" is kept whole. A comment after the colon is dropped.
+// such as "mixer #2" is kept whole. A comment after the colon is dropped, unless it's likelier to
+// be the end of a name, as in "round: run #2".
 pub fn parse(text: Str) -> List<Line> {
   var lines = List<Line>()
   for index, raw_line in text.lines() {
@@ -35,6 +36,12 @@ pub fn parse(text: Str) -> List<Line> {
     } else if not line.is_empty() {
       entry = parse_entry(line, line_number)
         else fail Mistake { line_number, message: "expected a colon, as in \"NAME: VALUE\"" }
+      if has_numbered_value(line) {
+        fail entry.mistake(
+          "a # and a digit would cut this short; a space after the # makes it a comment"
+        )
+      }
+
       lines.push(:entry(entry))
     }
   }
@@ -46,6 +53,14 @@ fn parse_entry(line: Str, line_number: Int) -> Entry? {
   (subject, rest) = line.cut(':')
   (value, _) = (try rest).cut('#')
   Entry { line_number, subject: single_spaced(subject), value: single_spaced(value) }
+}
+
+// Whether the first # after the colon is followed by a digit, with nothing to see between them.
+fn has_numbered_value(line: Str) -> Bool {
+  (_, some(rest)) = line.cut(':') else return false
+  (_, some(comment)) = rest.cut('#') else return false
+  comment.chars.first_where(c => not unicode.is_default_ignorable(c)) is some(first)
+    and unicode.is_digit(first)
 }
 
 // The entry that the line would be without its leading #s and spaces.

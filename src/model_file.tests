@@ -206,6 +206,11 @@ test "a source with a bare 1 can't give its routes away by being commented out" 
     .starts_with(`8: the source "gloves" is commented out`)
 }
 
+test "nor can one that ends in a # and a number" {
+  expect refusal_of_sixth_line("point oven: rapid strip\n# source gloves: 10% #3\nreaches oven: 5%")
+    .starts_with(`8: the source "gloves" is commented out`)
+}
+
 test "a comment that isn't a whole source line leaves the routes below it alone" {
   comment = each(
     "# source of this figure: the audit",
@@ -231,10 +236,10 @@ test "rounds are kept in order wherever they're declared, and may have a colon" 
 }
 
 test "a round needs a name of its own" {
-  expect refusal_of_sixth_line("round:{each("", " #2", " \u{200b}", "\u{ad} \u{200b}")}")
+  expect refusal_of_sixth_line("round:{each("", " # 2", " \u{200b}", "\u{ad} \u{200b}")}")
     == "6: expected the round's name"
   expect refusal_of_sixth_line(
-    "round: Mon 06:00\nround: {each("MON  06:00", "Mon\u{ad} 06:00 #2")}"
+    "round: Mon 06:00\nround: {each("MON  06:00", "Mon\u{ad} 06:00 # 2")}"
   ).starts_with("7: there's already a round named")
   expect refusal_of_sixth_line(each("round Mon 06:00", "Round: Monday"))
     .starts_with(`6: expected "allergen:"`)

@@ -101,8 +101,13 @@ test "a line that begins with # and a number is refused, whatever else it has" (
     == [Swab { site: Site { point: 1 }, reading: :negative }]
 }
 
-test "a # and a number is still a comment after a result" {
-  expect parse("#\noven: negative #2 of the day", two_points()).size == 1
+test "after a result too, a # and a number is a comment only with a space between them" {
+  expect parse("#\noven: negative #2 of the day", two_points()) fails Mistake {
+    line_number: some(2),
+    ..,
+  }
+
+  expect parse("#\noven: negative # 2 of the day", two_points()).size == 1
 }
 
 fn three_rounds() -> Model {
