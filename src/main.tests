@@ -769,6 +769,32 @@ test "a number in a point's name, or further into a comment, is accepted" with s
   })
 }
 
+const expected_turkish: Str = embed "../test/turkish.out"
+
+test "Turkish names match in another case, and are printed as declared" with scenarios {
+  model_text = one_source + """
+    point İç bant: strip
+      reaches iç bant: 60%
+    round: Salı
+    round: Çarşamba
+    """
+  results = """
+    MİXER: positive in SALI
+    iç bant: positive in salı
+    İÇ BANT: negative in ÇARŞAMBA
+    """
+  with_model(model_text, () => {
+    expect run_command("model - --as-of SALI --brief", input: results)
+      == CommandResult { stdout: expected_turkish }
+  })
+}
+
+test "a Turkish name can't be declared again in another case" with scenarios {
+  with_model(one_source + "point Izgara: strip\npoint ızgara: strip\n", () => {
+    expect run_on("mixer: negative") == refused(`model:7: there's already a point named "ızgara"`)
+  })
+}
+
 test "a report that can't be written is an error" with scenarios {
   with_model(two_sources, () => {
     process = start_command("model")
