@@ -52,6 +52,8 @@
 - Names match whatever their case, and any run of spaces, even no-break ones, counts as one space.
   So does a byte-order mark. Other invisible characters, such as a zero-width space, count as
   nothing in a name, but letters that only look alike, such as Latin and Cyrillic a, differ.
+- i, I, ı and İ are one letter in a name, even if the dot is typed as a character of its own. That
+  doesn't go for keywords, or for a result's words: `POSİTİVE` is refused.
 - Only a round's name can have a colon. A point's can't begin with #, and a test's or a round's
   can't contain one. A round whose name is all invisible is unnamed.
 - A model's keywords, such as `source`, are in lower case. A result's words, such as `positive` and

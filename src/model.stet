@@ -86,7 +86,20 @@ pub fn Model.point_at(self, site: Site) -> Point {
 pub fn name_key(name: Str) -> Text {
   spaced = name.replace("\u{feff}", " ")
   visible = unicode.split_where(spaced, c => unicode.is_default_ignorable(c)).join("")
-  unicode.name_key(unicode.words(visible).join(" "))
+  with_one_i(unicode.name_key(unicode.words(visible).join(" ")))
+}
+
+// Turkish pairs i with İ and ı with I, where other languages pair i with I, so all four count as i.
+// In a key, I is already i, and İ is an i with a dot above it, which other accents may come before.
+fn with_one_i(take key: Text) -> Text {
+  if key.is_ascii() { return key }
+  var plain = "", letter = ' '
+  for c in unicode.nfd(key).replace("ı", "i").chars {
+    if unicode.category(c) is not :nonspacing_mark { letter = c }
+    if letter != 'i' or c != '\u{307}' { plain.push_char(c) }
+  }
+
+  plain
 }
 
 pub fn is_same_name(a: Str, b: Str) -> Bool { name_key(a) == name_key(b) }
