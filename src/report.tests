@@ -219,6 +219,15 @@ fn check_conflict(text: Str, plant: Plant, cases: [Case]) {
   named = swabbed_places(plant).filter(place => rows.has(row_for(plant, place)))
   expect named.size == rows.size and not can_give(plant, cases, named)
   expect named.all(spared => can_give(plant, cases, named.filter(place => place != spared)))
+
+  // Where several sets would do, each place is dropped if it can be, starting with the last.
+  var kept = swabbed_places(plant)
+  for spared in reverse swabbed_places(plant) {
+    others = kept.filter(place => place != spared)
+    if not can_give(plant, cases, others) { kept = others }
+  }
+
+  expect rows == kept.map(place => row_for(plant, place))
   expect not ["Rank", "NEXT SWAB", "->", "/"].any(sign => text.contains(sign))
 }
 

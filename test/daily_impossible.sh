@@ -14,3 +14,19 @@ sed -i '/^source bagel/a off from: day 120' model
 sed -i '/^air vent.* 120$/s/negative/positive/' results
 report_in_seconds 1
 test "$(conflict)" = ' air vent (day 120) 1 positive '
+
+# The same goes for any point and day, among drawn results from tests that are never wrong. A stray
+# source is sure to reach the point, so day 1's negative rules it out. But on a later day the point
+# reads positive with every other source off.
+sed -n 's/^point \(.*\):.*/\1/p' "$example" > points
+day=120
+while read -r point; do
+  sed -E 's/(positive|negative) [0-9.]*%/\1 0%/g' "$example" | swab_daily 120 "$day" 20 0
+  sed -i "/^source /a off in: day $day" model
+  printf 'source stray: 1%%\nreaches %s: 100%%\n' "$point" >> model
+  sed -i -e "/^$point:.* day 1\$/s/positive/negative/" -e "/ day $day\$/s/positive/negative/" \
+    -e "/^$point:.* day $day\$/s/negative/positive/" results
+  report_in_seconds 1
+  test "$(conflict)" = " $point (day 1) 1 negative $point (day $day) 1 positive "
+  day=$((day - 13))
+done < points
