@@ -22,6 +22,27 @@ pub spec fn number_of(is_present: [Bool]) -> Int {
   2 * number_of(is_present[1..]) + if first { 1 } else { 0 }
 }
 
+// The combination in which just the sources that are marked are present.
+pub fn of(is_present: [Bool]) -> Combination {
+  require is_present.size <= max_sources
+
+  claim result < count(is_present.size)
+  claim every source, is_marked in is_present { includes(result, source) == is_marked }
+
+  var number = 0
+  for at, is_marked in reverse is_present {
+    invariant number == number_of(is_present[at..])
+
+    number = 2 * number + if is_marked { 1 } else { 0 }
+  }
+
+  prove every source, is_marked in is_present { includes(number, source) == is_marked } by {
+    every_set_has_a_number(is_present, source)
+  }
+
+  number
+}
+
 // With the next lemma, this shows that a sum over the numbers counts each set of sources once.
 pub proof fn every_set_has_a_number(is_present: [Bool], source: SourceIndex) {
   require source < is_present.size <= max_sources

@@ -1,5 +1,5 @@
-// Narrows impossible results down to the ones that are worth checking.
-import ./combination { Combination }
+// Tells whether results are impossible, and narrows them down to the ones that are worth checking.
+import ./combination { Combination, SourceIndex, includes }
 import ./evidence { Finding, fit }
 import ./model { Sources }
 import ./odds { fit_of_all, prior_of, weight_of }
@@ -34,17 +34,89 @@ pub fn narrow(sources: Sources, findings: [Finding]) -> List<Finding> {
   kept
 }
 
-// This asks the same as `odds.weigh`, but stops at the first answer and multiplies far less.
-fn is_possible(sources: Sources, findings: [Finding]) -> Bool {
+// A source that isn't ruled out can only help to explain the results. So if any combination could
+// give them, the one with all of those sources could, and no other has to be tried.
+pub fn is_possible(sources: Sources, findings: [Finding]) -> Bool {
   claim result == can_happen(sources, findings)
 
-  for present in 0..combination.count(sources.size) {
-    proof fits_all_or_none(findings, present)
-    if odds.prior_weight(sources, present).is_zero() { continue }
-    if findings.all(finding => not finding.likelihood(present).is_zero()) { return true }
+  widest = all_suspects(sources, findings)
+  proof fits_all_or_none(findings, widest)
+  prove every present in 0..(1 << sources.size) {
+    if weight_of(sources, findings, present) > 0 { weight_of(sources, findings, widest) > 0 }
+  } by {
+    widest_fits_too(sources, findings, present, widest)
   }
 
-  false
+  prove (weight_of(sources, findings, widest) > 0)
+    == (prior_of(sources, sources.size, widest) > 0 and fit_of_all(findings, widest) > 0)
+  not odds.prior_weight(sources, widest).is_zero()
+    and findings.all(finding => finding.allows(widest))
+}
+
+spec fn has_all_suspects(widest: Combination, sources: Sources, findings: [Finding]) -> Bool {
+  widest < 1 << sources.size and every at, source in sources {
+    includes(widest, at)
+      == (source.prior.yes.value() > 0 and every finding in findings { not finding.rules_out(at) })
+  }
+}
+
+fn all_suspects(sources: Sources, findings: [Finding]) -> Combination {
+  claim has_all_suspects(result, sources, findings)
+
+  combination.of(List.filled_by(sources.size, at => {
+    not sources[at].prior.yes.is_zero() and not findings.any(finding => finding.rules_out(at))
+  }))
+}
+
+proof fn widest_fits_too(
+  sources: Sources,
+  findings: [Finding],
+  present: Combination,
+  widest: Combination,
+) {
+  require present < 1 << sources.size, weight_of(sources, findings, present) > 0
+  require has_all_suspects(widest, sources, findings)
+
+  claim weight_of(sources, findings, widest) > 0
+
+  prove prior_of(sources, sources.size, present) > 0 and fit_of_all(findings, present) > 0
+
+  fits_all_or_none(findings, present)
+  fits_all_or_none(findings, widest)
+  priors_all_or_none(sources, sources.size, present)
+  priors_all_or_none(sources, sources.size, widest)
+  prove every finding in findings {
+    every source: SourceIndex {
+      not (includes(present, source) and finding.rules_out(source))
+    }
+  } by {
+    evidence.more_sources_still_fit(finding, present, widest)
+  }
+
+  prove every source: SourceIndex {
+    source < sources.size or not (includes(present, source) or includes(widest, source))
+  }
+
+  prove every source: SourceIndex { includes(widest, source) or not includes(present, source) }
+  prove every finding in findings { fit(finding.point, finding.tally, widest) > 0 } by {
+    evidence.more_sources_still_fit(finding, present, widest)
+  }
+
+  prove prior_of(sources, sources.size, widest) > 0
+}
+
+proof fn priors_all_or_none(sources: Sources, count: Size, present: Combination) {
+  require count <= sources.size
+
+  claim (prior_of(sources, count, present) > 0) == every at in 0..count {
+    if includes(present, at) {
+      sources[at].prior.yes.value() > 0
+    } else {
+      sources[at].prior.no.value() > 0
+    }
+  }
+
+  if count > 0 { priors_all_or_none(sources, count - 1, present) }
 }
 
 proof fn fits_all_or_none(findings: [Finding], present: Combination) {

@@ -4,7 +4,7 @@
 // same for every combination. That cancels when combinations are compared, so it's never worked
 // out.
 import big { Nat, power }
-import ./combination { Combination, includes }
+import ./combination { Combination, SourceIndex, includes }
 import ./model { Model, Point, Route, Site, Test }
 import ./swabs { Reading, Swab, Tally }
 
@@ -112,15 +112,55 @@ pub fn Finding.likelihood(self, present: Combination) -> Nat {
   reached.mul(@if_reached).add(clean.mul(@if_clean))
 }
 
+// Whether this combination could give these results. It takes no arithmetic.
+pub fn Finding.allows(self, present: Combination) -> Bool {
+  claim result == (fit(@point, @tally, present) > 0)
+
+  (not @if_reached.is_zero() and can_reach(@point.routes, present))
+    or (not @if_clean.is_zero() and can_miss(@point.routes, present))
+}
+
+// Whether the results show that the point was clean, although this source is sure to reach it.
+pub fn Finding.rules_out(self, source: SourceIndex) -> Bool {
+  @if_reached.is_zero()
+    and @point.routes.any(route => route.source == source and route.reach.no.is_zero())
+}
+
+// No combination that fits has a source that's ruled out, and any other source can be added to it.
+pub proof fn more_sources_still_fit(finding: Finding, fewer: Combination, more: Combination) {
+  require fit(finding.point, finding.tally, fewer) > 0
+
+  claim every source: SourceIndex { not (includes(fewer, source) and finding.rules_out(source)) }
+  claim if (every source: SourceIndex {
+    if includes(more, source) { not finding.rules_out(source) } else { not includes(fewer, source) }
+  }) {
+    fit(finding.point, finding.tally, more) > 0
+  }
+
+  prove finding.allows(fewer)
+  prove finding.allows(more) == (fit(finding.point, finding.tally, more) > 0)
+}
+
 // Whether the point read positive, although this combination is sure to leave it clean.
 pub fn Finding.is_unexplained_by(self, present: Combination) -> Bool {
   claim result
     == (@tally.positives > 0 and clean_ways(@point.routes, present) == all_ways(@point.routes))
 
-  proof reaching_takes_a_route(@point.routes, present)
-  is_reachable =
-    @point.routes.any(route => includes(present, route.source) and not route.reach.yes.is_zero())
-  @tally.positives > 0 and not is_reachable
+  @tally.positives > 0 and not can_reach(@point.routes, present)
+}
+
+fn can_reach(routes: [Route], present: Combination) -> Bool {
+  claim result == (clean_ways(routes, present) < all_ways(routes))
+
+  proof reaching_takes_a_route(routes, present)
+  routes.any(route => includes(present, route.source) and not route.reach.yes.is_zero())
+}
+
+fn can_miss(routes: [Route], present: Combination) -> Bool {
+  claim result == (clean_ways(routes, present) > 0)
+
+  proof missing_takes_every_route(routes, present)
+  not routes.any(route => includes(present, route.source) and route.reach.no.is_zero())
 }
 
 proof fn reaching_takes_a_route(routes: [Route], present: Combination) {
@@ -129,6 +169,16 @@ proof fn reaching_takes_a_route(routes: [Route], present: Combination) {
   }
 
   if not routes.is_empty() { reaching_takes_a_route(routes[..routes.size - 1], present) }
+}
+
+proof fn missing_takes_every_route(routes: [Route], present: Combination) {
+  claim (clean_ways(routes, present) == 0) == any route in routes {
+    includes(present, route.source) and route.reach.no.value() == 0
+  }
+
+  if not routes.is_empty() {
+    missing_takes_every_route(routes[..routes.size - 1], present)
+  }
 }
 
 // One finding for each site, by point and then by round, whether or not it was swabbed.

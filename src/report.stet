@@ -75,8 +75,9 @@ pub fn write(model: Model, every_point: [Finding], as_of: Size?, detail: Detail)
   model_then = model.as_of(as_of)
   points_then = evidence.as_of(every_point, as_of)
   findings = evidence.tested_only(points_then)
-  weighed = odds.weigh(model.sources, findings)
-  body = if weighed is some(found) {
+  is_possible = conflict.is_possible(model.sources, findings)
+  body = if is_possible {
+    found = odds.weigh(model.sources, findings) else panic("the results are possible")
     analysis(model_then, points_then, found, detail)
   } else {
     impossibility(model, findings)
@@ -90,7 +91,7 @@ pub fn write(model: Model, every_point: [Finding], as_of: Size?, detail: Detail)
       + test_warning(model)
       + body
       + caution,
-    is_impossible: weighed is none,
+    is_impossible: not is_possible,
   }
 }
 
