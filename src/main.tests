@@ -658,6 +658,26 @@ test "results are flagged as of the round that made them impossible, and not bef
   })
 }
 
+const expected_impossible_later: Str = embed "../test/impossible_later.out"
+
+test "an earlier round isn't ranked if later swabs make the results impossible" with scenarios {
+  model_text = """
+    allergen: sesame
+    test strip: false positive 0%, false negative 5%
+    round: Monday
+    round: Tuesday
+    point mixer: strip
+    source rework bin: 10%
+      reaches mixer: 80%
+      off in: Tuesday
+    """
+  with_model(model_text, () => {
+    write_file("results", "mixer: positive in Monday\nmixer: positive in Tuesday\n")
+    expect run_command("model results --as-of monday")
+      == CommandResult { exit_code: 1, stdout: expected_impossible_later }
+  })
+}
+
 test "a point that read positive only in later rounds is named, but not weighed" with scenarios {
   later = """
     wrapper: positive in Wednesday
