@@ -36,8 +36,10 @@ pub fn write(model: Model, every_point: [Finding], as_of: Size?, detail: Detail)
   spec weighable = evidence.as_of(every_point, as_of)
   spec swabbed = evidence.tested_only(weighable)
   claim result.text.ends_with(caution)
+
+  // Every swab has a say in whether the results are possible, whatever the options are.
   claim result.is_impossible == every present in 0..(1 << model.sources.size) {
-    odds.weight_of(model.sources, swabbed, present) == 0
+    odds.weight_of(model.sources, evidence.tested_only(every_point), present) == 0
   }
 
   claim if result.is_impossible { analysis never called }

@@ -334,9 +334,27 @@ fn positive_points(plant: Plant) -> List<Text> {
     .map(point => "p{point}")
 }
 
+fn with_note(written: Report, note: Str) -> Text {
+  lines = written.text.lines().map(line => "{line}\n")
+  "{lines[..2].join("")}{note}\n{lines[2..].join("")}"
+}
+
+// If only the later swabs are impossible, the report is the one for the whole files.
 fn check_as_of(plant: Plant, last: Size, top: RowCount) {
   cut = plant.cut_after(last)
   is_possible = check_report(cut, top)
+  if is_possible and not check_report(plant, top) {
+    expect report_on(plant, top, as_of: last) == Report {
+      text: with_note(
+        report_on(plant, top),
+        "As of r{last}: not ranked, since later swabs make the results impossible",
+      ),
+      is_impossible: true,
+    }
+
+    return
+  }
+
   later = plant.taken.size - cut.taken.size
   var note = "As of r{last}: {later} later swab{if later == 1 { "" } else { "s" }} not weighed"
   unlisted = positive_points(plant).filter(name => not positive_points(cut).has(name))
@@ -344,11 +362,8 @@ fn check_as_of(plant: Plant, last: Size, top: RowCount) {
     note.add("\nPositive only in later rounds: {unlisted.join(", ")}")
   }
 
-  by_hand = report_on(cut, top).text.lines().map(line => "{line}\n")
-  expect report_on(plant, top, as_of: last) == Report {
-    text: "{by_hand[..2].join("")}{note}\n{by_hand[2..].join("")}",
-    is_impossible: not is_possible,
-  }
+  expect report_on(plant, top, as_of: last)
+    == Report { text: with_note(report_on(cut, top), note), is_impossible: not is_possible }
 }
 
 fn check_random_as_of(seed: u64) {
