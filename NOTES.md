@@ -1,12 +1,7 @@
 # Notes
 
 ## Open questions about the spec
-- Should a report `--as-of` a round name a point that read positive only in later rounds? The ticket
-  stops the report at that round, but rule 9 outranks it. So one line under `As of` names such
-  points, and they're still not weighed.
-- Should it be flagged if only the later swabs make the results impossible? For now it isn't, and
-  the earlier ones are ranked. Rule 6 is taken to be about the results that are weighed, since rule
-  13 asks for the odds from those alone.
+None.
 
 ## Rules that must always hold
 1. A source's odds are exact, and count every combination that it's in, alone or with others.
@@ -14,7 +9,7 @@
 3. A negative swab counts as evidence. A point that nobody swabbed counts as none.
 4. Nothing is shown as ruled out, or as certain, unless it exactly is.
 5. The report never tells me that a product is safe.
-6. Results that can't happen under my model are flagged, and nothing is ranked.
+6. Results that can't happen under my model are flagged, and nothing is ranked, whatever the options.
 7. A line that I mistyped is refused, and never skipped or guessed at.
 8. Commenting out a source never gives its routes, or its `off` lines, to another source.
 9. Every point that read positive is named in the report.
@@ -39,7 +34,7 @@
   no comment, so `run #2` is refused. A bad line in either file is refused before a bad name is.
 - A point is named as positive only in later rounds if it has a positive there and none that's
   weighed. Each is named once, in the model's order, whatever `--top` is, and even if the results
-  are impossible.
+  are impossible. If only later swabs make them so, it's under POSITIVE SWABS instead.
 - ROUNDS comes before the warning about error rates.
 - No two `off` lines of a source may cover the same round.
 - For "moved the odds most", a point's results are weighed as if they had come first and as if they

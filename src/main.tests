@@ -276,13 +276,13 @@ test "the printed fractions match the slow model" (world: World) with scenarios 
   })
 }
 
-test "so do those as of Monday, whatever Tuesday's swabs say" (drawn: World) with scenarios {
+test "so do those as of Monday, whatever possible swabs Tuesday has" (drawn: World) with scenarios {
   world = World { ..drawn, has_rounds: true }
   known = world.taken.filter(swab => swab.day is :monday)
   with_model(world.model_text(), () => {
     outcome = run_command("model - --as-of monday", input: world.results_text(world.taken))
-    if world.joint(known).sum() == 0 {
-      expect outcome.exit_code == 1
+    if world.joint(world.taken).sum() == 0 {
+      expect outcome.exit_code == 1 and not outcome.stdout.contains("Rank")
       return
     }
 
@@ -627,7 +627,7 @@ test "--as-of chooses a first swab in a round that isn't the last declared" with
 
 const expected_as_of_impossible: Str = embed "../test/as_of_impossible.out"
 
-test "results are flagged as of the round that made them impossible, and not before"
+test "the report stops at a round that made the results impossible, but not before it"
     with scenarios {
   model_text = """
     allergen: sesame
@@ -654,7 +654,10 @@ test "results are flagged as of the round that made them impossible, and not bef
       == CommandResult { exit_code: 1, stdout: expected_as_of_impossible }
 
     earlier = run_command("model results --as-of first")
-    expect earlier.exit_code == 0 and earlier.stdout.contains("rework bin  20.00%  100%\n")
+    note = "As of first: not ranked, since later swabs make the results impossible\n"
+    expect earlier.exit_code == 1
+    expect earlier.stdout
+      == run_command("model results").stdout.replace("points\n", "points\n{note}")
   })
 }
 

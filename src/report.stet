@@ -31,9 +31,15 @@ pub const caution = """
   """
 
 // `every_point` has a finding for each of the model's points, in each round. If `as_of` is the
-// position of a round, the later ones aren't weighed.
+// position of a round, the later ones aren't weighed, unless only they make the results impossible.
 pub fn write(model: Model, every_point: [Finding], as_of: Size?, detail: Detail) -> Report {
-  spec weighable = evidence.as_of(every_point, as_of)
+  spec is_cut = conflict.can_happen(model.sources, evidence.tested_only(every_point))
+    or not conflict.can_happen(
+      model.sources,
+      evidence.tested_only(evidence.as_of(every_point, as_of)),
+    )
+  spec cut_after = if is_cut { as_of } else { none }
+  spec weighable = evidence.as_of(every_point, cut_after)
   spec swabbed = evidence.tested_only(weighable)
   claim result.text.ends_with(caution)
 
@@ -54,19 +60,19 @@ pub fn write(model: Model, every_point: [Finding], as_of: Size?, detail: Detail)
   }
 
   // The note under the summary is drawn from every round.
-  claim as_of is none or any later_positives(used, points, last) returned _ {
+  claim cut_after is none or any later_positives(used, points, last) returned _ {
     used == model and points == every_point and as_of == last
   }
 
   // Nothing else is cut on its way to a table.
   claim any positive_section(tested) returned _ { tested == swabbed }
   claim any round_section(used, tested) returned _ {
-    used == model.as_of(as_of) and tested == swabbed
+    used == model.as_of(cut_after) and tested == swabbed
   }
 
   claim before source_section(_, columns_given, _) {
     any stages.earlier(used, tested) returned made {
-      made == columns_given and used == model.as_of(as_of) and tested == swabbed
+      made == columns_given and used == model.as_of(cut_after) and tested == swabbed
     }
   }
 
@@ -74,12 +80,19 @@ pub fn write(model: Model, every_point: [Finding], as_of: Size?, detail: Detail)
 
   claim before next_swab_section(_, points, _, top) { points == weighable and top == detail.top }
 
-  model_then = model.as_of(as_of)
-  points_then = evidence.as_of(every_point, as_of)
+  is_possible = conflict.is_possible(model.sources, evidence.tested_only(every_point))
+  is_disproved_later = not is_possible
+    and conflict.is_possible(
+      model.sources,
+      evidence.tested_only(evidence.as_of(every_point, as_of)),
+    )
+  last_shown = if is_disproved_later { none } else { as_of }
+  model_then = model.as_of(last_shown)
+  points_then = evidence.as_of(every_point, last_shown)
   findings = evidence.tested_only(points_then)
-  is_possible = conflict.is_possible(model.sources, findings)
   body = if is_possible {
-    found = odds.weigh(model.sources, findings) else panic("the results are possible")
+    found = odds.weigh(model.sources, findings)
+      else panic("some of a possible set of results are possible")
     analysis(model_then, points_then, found, detail)
   } else {
     impossibility(model, findings)
@@ -87,7 +100,7 @@ pub fn write(model: Model, every_point: [Finding], as_of: Size?, detail: Detail)
 
   Report {
     text: summary(model, findings)
-      + later_note(model, every_point, as_of)
+      + later_note(model, every_point, as_of, is_disproved_later)
       + positive_section(findings)
       + round_section(model_then, findings)
       + test_warning(model)
@@ -127,12 +140,22 @@ fn summary(model: Model, findings: [Finding]) -> Text {
     + "Swabs: {positives} positive and {negatives} negative, at {swabbed.size} of {points}\n"
 }
 
-// Says what wasn't weighed.
-fn later_note(model: Model, every_point: [Finding], as_of: Size?) -> Text {
+// Says what became of the swabs after the round that was asked for.
+fn later_note(
+  model: Model,
+  every_point: [Finding],
+  as_of: Size?,
+  is_disproved_later: Bool,
+) -> Text {
   last = as_of else return ""
+  opening = "As of {model.rounds[last].name}"
+  if is_disproved_later {
+    return "{opening}: not ranked, since later swabs make the results impossible\n"
+  }
+
   later = total_of(every_point.filter(finding => finding.site.round > last))
   count = (later.positives + later.negatives).with_noun("later swab", "later swabs")
-  var text = "As of {model.rounds[last].name}: {count} not weighed\n"
+  var text = "{opening}: {count} not weighed\n"
   names = later_positives(model, every_point, last)
   if not names.is_empty() {
     text += "Positive only in later rounds: {names.join(", ")}\n"

@@ -30,3 +30,9 @@ while read -r point; do
   test "$(conflict)" = " $point (day 1) 1 negative $point (day $day) 1 positive "
   day=$((day - 13))
 done < points
+
+# Nothing is ranked as of the first day either.
+mv report whole
+report_in_seconds 1 --as-of 'day 1'
+test "$(sed -n 3p report)" = 'As of day 1: not ranked, since later swabs make the results impossible'
+sed 3d report | cmp - whole
