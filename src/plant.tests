@@ -72,6 +72,13 @@ pub fn Plant.in_rounds(self, seed: u64, rounds: Int) -> Plant {
   plant
 }
 
+// The same plant, with each point swabbed once in each of these rounds, so that results recur.
+pub fn Plant.swabbed_daily(self, seed: u64, rounds: Int) -> Plant {
+  var rng = random.new(seed), plant = @in_rounds(rng.next(), rounds)
+  plant.taken = plant.places().map(place => Taken { place, is_positive: rng.below(4) == 0 })
+  plant
+}
+
 // The plant as if its files had been cut by hand, to leave out the rounds after this one.
 pub fn Plant.cut_after(self, last: Int) -> Plant {
   Plant {

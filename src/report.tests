@@ -328,6 +328,21 @@ test "and the reports on the first 300 of those" {
   for seed in 0..300 { check_random_rounds(u64(seed)) }
 }
 
+fn check_random_days(seed: u64) {
+  var rng = random.new(seed)
+  plant = Plant.random(rng.next(), 1 + rng.below(3), 1 + rng.below(3))
+  _ = check_report(plant.swabbed_daily(rng.next(), 2 + rng.below(5)), 1 + rng.below(18))
+}
+
+test "so does the report on a random plant that's swabbed daily" (seed: u64) {
+  check_random_days(seed)
+}
+
+test "and the reports on the first 200 of those" {
+  set_time_limit(120s)
+  for seed in 0..200 { check_random_days(u64(seed)) }
+}
+
 fn positive_points(plant: Plant) -> List<Text> {
   swabbed_points(plant)
     .filter(point => plant.taken.any(swab => swab.place.point == point and swab.is_positive))

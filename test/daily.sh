@@ -17,3 +17,14 @@ cmp report "$(dirname "$0")/daily_24.out"
 alternate 120
 report_in_seconds 0 --top 20
 test "$(cksum < report)" = '3299542365 332538'
+
+# So it is with drawn results and days off, even if hardly any two days are alike.
+while read -r seed positive off checksum; do
+  swab_daily 120 "$seed" "$positive" "$off" < "$example"
+  report_in_seconds 0 --top 20
+  test "$(cksum < report)" = "$checksum"
+done <<END
+3 2 0 1465270708 372966
+1 10 5 491797495 364920
+2 50 33 2093465697 289951
+END
