@@ -158,19 +158,12 @@ fn weights_without_each(sources: Sources, findings: [Finding], present: Combinat
       products[done].value() == weight_of(sources, findings.without(done), present)
     }
 
-    proof fits_multiply(findings[..at], findings[at + 1..], present)
-    proof fits_multiply(findings[at..at + 1], findings[at + 1..], present)
+    proof odds.fits_multiply(findings[..at], findings[at + 1..], present)
+    proof odds.fits_multiply(findings[at..at + 1], findings[at + 1..], present)
     prove findings[at..] == findings[at..at + 1] + findings[at + 1..]
     products[at] = products[at].mul(later)
     later = later.mul(factor)
   }
 
   products
-}
-
-proof fn fits_multiply(some_findings: [Finding], more: [Finding], present: Combination) {
-  claim fit_of_all(some_findings + more, present)
-    == fit_of_all(some_findings, present) * fit_of_all(more, present)
-
-  if not more.is_empty() { fits_multiply(some_findings, more[..more.size - 1], present) }
 }

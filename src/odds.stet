@@ -69,15 +69,26 @@ pub fn prior_weight(sources: Sources, present: Combination) -> Nat {
 pub fn weight(sources: Sources, findings: [Finding], present: Combination) -> Nat {
   claim result.value() == weight_of(sources, findings, present)
 
-  prior = prior_weight(sources, present)
-  var likelihood = Nat.from_u64(1)
-  for at, finding in findings {
-    invariant likelihood.value() == fit_of_all(findings[..at], present)
+  prior_weight(sources, present).mul(likelihood(findings, present))
+}
 
-    likelihood = likelihood.mul(finding.likelihood(present))
-  }
+// It multiplies half by half, since long numbers are quickest to multiply by others as long.
+pub fn likelihood(findings: [Finding], present: Combination) -> Nat {
+  claim result.value() == fit_of_all(findings, present)
 
-  prior.mul(likelihood)
+  if findings.is_empty() { return Nat.from_u64(1) }
+  if findings.size == 1 { return findings[0].likelihood(present) }
+  half = findings.size / 2
+  proof fits_multiply(findings[..half], findings[half..], present)
+  prove findings[..half] + findings[half..] == findings
+  likelihood(findings[..half], present).mul(likelihood(findings[half..], present))
+}
+
+pub proof fn fits_multiply(some_findings: [Finding], more: [Finding], present: Combination) {
+  claim fit_of_all(some_findings + more, present)
+    == fit_of_all(some_findings, present) * fit_of_all(more, present)
+
+  if not more.is_empty() { fits_multiply(some_findings, more[..more.size - 1], present) }
 }
 
 // Running totals of weights: over all combinations, and over those that include each source.
