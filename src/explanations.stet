@@ -128,7 +128,7 @@ pub fn rank(sources: Sources, findings: [Finding], found: Odds, limit: Int) -> R
     invariant every listed in best { listed.chance.yes.value() >= heaviest_other.weight.value() }
     invariant heaviest_other.completes(best, sources, findings, present)
 
-    weight = odds.weight(sources, findings, present)
+    weight = found.weight(sources, findings, present)
     prove odds.total_weight(sources, findings, present + 1)
       == odds.total_weight(sources, findings, present) + weight.value()
     if weight.is_zero() { continue }

@@ -9,7 +9,7 @@ import ./chance { Chance }
 import ./combination { Combination }
 import ./evidence { Finding }
 import ./model { Sources }
-import ./odds { Odds }
+import ./odds { Odds, Sums }
 import ./swabs { Reading }
 
 // Information is rounded to billionths of a bit, so that noise in the floats can't pass for some.
@@ -45,7 +45,7 @@ pub fn rank(sources: Sources, every_point: [Finding], found: Odds, round: Size) 
   var positive = List.filled(trials.size, ExactSum.new())
   var noise = List.filled(trials.size, ExactSum.new())
   for present in 0..combination.count(sources.size) {
-    weight = odds.weight(sources, findings, present)
+    weight = found.weight(sources, findings, present)
     if weight.is_zero() { continue }
     share = ratio(weight, found.total)
     for point, trial in trials {
@@ -82,12 +82,30 @@ fn entropy(positive: F64) -> F64 {
 pub data Outcome { reading: Reading, chance: Chance, then: Odds }
 
 // Leaves out a reading that can't happen.
-pub fn outcomes(sources: Sources, every_point: [Finding], point: Int) -> List<Outcome> {
+pub fn outcomes(
+  sources: Sources,
+  every_point: [Finding],
+  found: Odds,
+  point: Int,
+) -> List<Outcome> {
+  proved require found.follows_from(sources, evidence.tested_only(every_point))
+
+  findings = evidence.tested_only(every_point)
+  finding = every_point[point]
+  trial = Trial(finding)
+  var if_positive = Sums(sources.size), if_negative = Sums(sources.size)
+  for present in 0..combination.count(sources.size) {
+    // One more swab can't make a combination possible again.
+    var others = found.weight(sources, findings, present)
+    if others.is_zero() { continue }
+    if not finding.tally.is_untested() { others = odds.leave_out(finding, others, present) }
+    if_positive.add(present, others.mul(trial.if_positive.likelihood(present)))
+    if_negative.add(present, others.mul(trial.if_negative.likelihood(present)))
+  }
+
   var possible = List<(Reading, Odds)>(), total = Nat.zero()
-  for reading in Reading.all {
-    var supposed = copy every_point
-    supposed[point] = every_point[point].after(reading)
-    then = odds.weigh(sources, evidence.tested_only(supposed)) else continue
+  for (reading, sums) in [(Reading.positive, if_positive), (Reading.negative, if_negative)] {
+    then = sums.odds() else continue
 
     // Both readings make the same number of swabs, so their weights share a denominator.
     total = total.add(then.total)

@@ -83,6 +83,8 @@ test "a swab's worth is the doubt that it's expected to remove in the slow model
 }
 
 test "the outcomes of a swab match the slow model" (world: World, point: Index) {
+  sources = world.model().sources
+  so_far = odds.weigh(sources, world.findings()) else return
   now = world.joint(world.taken).sum()
   var expected = List<(Bool, Text, List<Text>)>()
   for is_positive in [true, false] {
@@ -93,14 +95,13 @@ test "the outcomes of a swab match the slow model" (world: World, point: Index) 
     }
   }
 
-  found = outcomes(world.model().sources, world.every_point(), position_of(world, point))
-    .map(one => {
-      (
-        one.reading is :positive,
-        one.chance.fraction(),
-        one.then.of_source.map(share => share.fraction()),
-      )
-    })
+  found = outcomes(sources, world.every_point(), so_far, position_of(world, point)).map(one => {
+    (
+      one.reading is :positive,
+      one.chance.fraction(),
+      one.then.of_source.map(share => share.fraction()),
+    )
+  })
 
   expect found == expected
 }

@@ -1,7 +1,7 @@
 // Bayes' rule, summed exactly over every combination of sources.
 //
-// Combinations are visited one at a time and never stored, so memory doesn't grow with their
-// number.
+// Combinations are visited one at a time. Their weights are kept for the other tables, but only as
+// many as fit in a fixed space, so memory doesn't double with each source.
 part proofs/negatives, proofs/off, proofs/untested
 
 import big { Nat }
@@ -84,6 +84,14 @@ pub fn likelihood(findings: [Finding], present: Combination) -> Nat {
   likelihood(findings[..half], present).mul(likelihood(findings[half..], present))
 }
 
+// Takes a finding's factor back out of a weight that has it, and isn't 0.
+pub fn leave_out(finding: Finding, weight: Nat, present: Combination) -> Nat {
+  claim result.value() == weight.value() / fit(finding.point, finding.tally, present)
+
+  division = weight.div_rem(finding.likelihood(present)) else panic("no factor of it is 0")
+  division.quotient
+}
+
 pub proof fn fits_multiply(some_findings: [Finding], more: [Finding], present: Combination) {
   claim fit_of_all(some_findings + more, present)
     == fit_of_all(some_findings, present) * fit_of_all(more, present)
@@ -146,7 +154,8 @@ pub proof fn adding_covers_one_more(
 }
 
 // The chance of each source, in the model's order, and the total weight that they're shares of.
-pub type Odds { pub readonly total: Nat, pub readonly of_source: List<Chance> }
+// `kept` has the weights of the first so many combinations, and may be empty.
+pub type Odds { pub readonly total: Nat, pub readonly of_source: List<Chance>, kept: List<Nat> }
   claim every share in @of_source { share.whole == @total }
 
 // Whether these are the odds that Bayes' rule gives for these sources and findings.
@@ -158,6 +167,16 @@ pub spec fn Odds.follows_from(self, sources: Sources, findings: [Finding]) -> Bo
     and every source, share in @of_source {
       share.yes.value() == source_weight(sources, findings, all, source) and share.whole == @total
     }
+    and every present, kept in @kept { kept.value() == weight_of(sources, findings, present) }
+}
+
+// A combination's weight, which is only worked out again if it wasn't kept.
+pub fn Odds.weight(self, sources: Sources, findings: [Finding], present: Combination) -> Nat {
+  proved require @follows_from(sources, findings)
+
+  claim result.value() == weight_of(sources, findings, present)
+
+  if present < @kept.size { @kept[present] } else { weight(sources, findings, present) }
 }
 
 // The chance of some combinations, given their weight under the same findings.
@@ -189,6 +208,7 @@ pub fn Sums.odds(self) -> Odds? {
   claim (result is none) == (@total.value() == 0)
   claim if result is some(odds) {
     odds.total == @total
+      and odds.kept.is_empty()
       and odds.of_source.size == @by_source.size
       and every source, share in odds.of_source {
         share.yes == @by_source[source] and share.whole == @total
@@ -197,8 +217,13 @@ pub fn Sums.odds(self) -> Odds? {
 
   if @total.is_zero() { return none }
   of_source = @by_source.map(sum => Chance.of(sum, @total) else panic("a part is within the total"))
-  Odds { total: @total, of_source }
+  Odds { total: @total, of_source, kept: [] }
 }
+
+// This holds all of a dozen sources' weights after years of daily swabs.
+const room_for_weights = 256 << 20
+
+fn bytes_to_keep(weight: Nat) -> Int { 64 + weight.bit_length() / 8 }
 
 // Returns none if the results are impossible under the model.
 pub fn weigh(sources: Sources, findings: [Finding]) -> Odds? {
@@ -206,17 +231,25 @@ pub fn weigh(sources: Sources, findings: [Finding]) -> Odds? {
   claim (result is none) == every present in 0..all { weight_of(sources, findings, present) == 0 }
   claim if result is some(odds) { odds.follows_from(sources, findings) }
 
-  var sums = Sums(sources.size)
+  var sums = Sums(sources.size), kept = List<Nat>(), room = room_for_weights
   for present in 0..combination.count(sources.size) {
     invariant sums.total.value() == total_weight(sources, findings, present)
     invariant every source, sum in sums.by_source {
       sum.value() == source_weight(sources, findings, present, source)
     }
 
-    sums.add(present, weight(sources, findings, present))
+    invariant room <= 0 or kept.size == present
+    invariant every at, one in kept { one.value() == weight_of(sources, findings, at) }
+
+    amount = weight(sources, findings, present)
+    sums.add(present, amount)
+    if room > 0 {
+      room -= bytes_to_keep(amount)
+      kept.push(amount)
+    }
   }
 
-  sums.odds()
+  Odds { ..try sums.odds(), kept }
 }
 
 // However many negatives come in, tests that can be wrong never clear a suspect.

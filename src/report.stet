@@ -419,7 +419,7 @@ fn next_swab_section(model: Model, every_point: [Finding], found: Odds, top: Row
     + paragraph("No swab at a listed point is expected to move the odds measurably.")
 
   var outcome_rows: List<List<Text>> = [["If it reads", "Chance", "Source moved most"]]
-  for outcome in next_swab.outcomes(model.sources, every_point, best.point) {
+  for outcome in next_swab.outcomes(model.sources, every_point, found, best.point) {
     outcome_rows.push([
       outcome.reading.name,
       outcome.chance.percent(),
