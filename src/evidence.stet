@@ -112,6 +112,14 @@ pub fn Finding.likelihood(self, present: Combination) -> Nat {
   reached.mul(@if_reached).add(clean.mul(@if_clean))
 }
 
+// Whether the two are of one point, with the same results and sources off, whatever their rounds.
+pub fn Finding.is_like(self, other: Finding) -> Bool {
+  @site.point == other.site.point
+    and @tally == other.tally
+    and @point.routes == other.point.routes
+    and @point.test == other.point.test
+}
+
 // Whether this combination could give these results. It takes no arithmetic.
 pub fn Finding.allows(self, present: Combination) -> Bool {
   claim result == (fit(@point, @tally, present) > 0)

@@ -5,6 +5,8 @@
 // as if they had come last. Either alone would mislead: two results that prove the same thing both
 // change nothing when they come last, and one that only tells two suspects apart does little when
 // it's first.
+part proofs/alike
+
 import big { Nat }
 import ./chance { Chance }
 import ./combination { Combination, SourceIndex }
@@ -20,9 +22,10 @@ fn Move.length(self) -> Chance { @before.distance(@after) }
 pub fn find_longest(moves: [Move]) -> Int {
   require not moves.is_empty()
 
+  lengths = moves.map(move => move.length())
   var longest = 0
-  for at, move in moves {
-    if move.length().compare(moves[longest].length()) > 0 { longest = at }
+  for at, length in lengths {
+    if length.compare(lengths[longest]) > 0 { longest = at }
   }
 
   longest
@@ -62,35 +65,70 @@ pub fn rank(sources: Sources, findings: [Finding], found: Odds) -> List<Influenc
     is_permutation(result.map(one => one.finding), range_list(0, findings.size))
   }
 
-  var influences = List<Influence>()
-  for finding, without in odds_without_each(sources, findings) {
-    // Sorting and picking keep what's true of every item.
-    invariant every one in influences { one.is_exact(sources, findings) }
-    invariant if not sources.is_empty() {
-      influences.map(one => one.finding) == range_list(0, finding)
+  if sources.is_empty() { return [] }
+
+  // Daily swabs give the same few findings over and over, and each is only weighed the first time.
+  var firsts = List<Size>(), kinds = List<Size>()
+  for at, finding in findings {
+    invariant kinds.size == at and every first in firsts { first < at }
+    invariant every done, kind in kinds {
+      kind < firsts.size and findings[firsts[kind]].is_like(findings[done])
     }
 
-    alone = odds.weigh(sources, findings[finding..finding + 1])
-      else panic("some of a possible set of results are possible")
-    var by_source = List.filled_by(sources.size, source => {
-      if_first = Move { before: sources[source].prior, after: alone.of_source[source] }
-      if_last = Move { before: without.of_source[source], after: found.of_source[source] }
-      Influence { finding, source, if_first, if_last, furthest: longer_of(if_first, if_last) }
-    })
+    kind = firsts.find_last_where(first => findings[first].is_like(finding)) else firsts.size
+    if kind == firsts.size { firsts.push(at) }
+    kinds.push(kind)
+  }
 
-    // Each move's ends come from the odds that `weigh` or `odds_without_each` proved.
-    prove every one in by_source { one.is_exact(sources, findings) }
-    sort_furthest_first(edit by_source)
-    influences.extend(by_source.first_items(1))
+  without = odds_without_each(sources, findings, found, firsts)
+  by_kind = List.filled_by(firsts.size, kind => {
+    influence_of(sources, findings, firsts[kind], without[kind], found)
+  })
+
+  var influences = List<Influence>()
+  for finding, kind in kinds {
+    invariant every one in influences { one.is_exact(sources, findings) }
+    invariant influences.map(one => one.finding) == range_list(0, finding)
+
+    same = Influence { ..by_kind[kind], finding }
+    proof alike_move_alike(sources, findings, by_kind[kind], same)
+    influences.push(same)
   }
 
   sort_furthest_first(edit influences)
   influences
 }
 
+fn influence_of(
+  sources: Sources,
+  findings: [Finding],
+  finding: Size,
+  without: Odds,
+  found: Odds,
+) -> Influence {
+  proved require finding < findings.size and not sources.is_empty()
+  proved require without.follows_from(sources, findings.without(finding))
+  proved require found.follows_from(sources, findings)
+
+  claim result.finding == finding and result.is_exact(sources, findings)
+
+  alone = odds.weigh(sources, findings[finding..finding + 1])
+    else panic("some of a possible set of results are possible")
+  var by_source = List.filled_by(sources.size, source => {
+    if_first = Move { before: sources[source].prior, after: alone.of_source[source] }
+    if_last = Move { before: without.of_source[source], after: found.of_source[source] }
+    Influence { finding, source, if_first, if_last, furthest: longer_of(if_first, if_last) }
+  })
+
+  // Each move's ends come from odds that were proved, and sorting keeps what's true of every item.
+  prove every one in by_source { one.finding == finding and one.is_exact(sources, findings) }
+  sort_furthest_first(edit by_source)
+  by_source[0]
+}
+
 fn longer_of(one: Move, other: Move) -> Chance {
-  moves = [one, other]
-  moves[find_longest(moves)].length()
+  (first, second) = (one.length(), other.length())
+  if second.compare(first) > 0 { second } else { first }
 }
 
 fn sort_furthest_first(edit influences: [Influence]) {
@@ -99,71 +137,89 @@ fn sort_furthest_first(edit influences: [Influence]) {
   influences.sort_with((a, b) => a.furthest.compare(b.furthest) > 0)
 }
 
-// For each finding, the odds from all the others. One pass shares the likelihoods among them all,
-// where a call of `odds.weigh` for each would work them out again.
-fn odds_without_each(sources: Sources, findings: [Finding]) -> List<Odds> {
-  claim result.size == findings.size
-  claim every at, without in result { without.follows_from(sources, findings.without(at)) }
+// For the finding at each of these positions, the odds from all the others.
+fn odds_without_each(
+  sources: Sources,
+  findings: [Finding],
+  found: Odds,
+  chosen: [Size],
+) -> List<Odds> {
+  proved require found.follows_from(sources, findings)
+  proved require every at in chosen { at < findings.size }
 
-  var sums = List.filled(findings.size, Sums(sources.size))
+  claim result.size == chosen.size
+  claim every at, without in result { without.follows_from(sources, findings.without(chosen[at])) }
+
+  var sums = List.filled(chosen.size, Sums(sources.size))
   for present in 0..combination.count(sources.size) {
-    invariant every at, sum in sums { sum.covers(sources, findings.without(at), present) }
+    invariant every at, sum in sums { sum.covers(sources, findings.without(chosen[at]), present) }
 
-    weights = weights_without_each(sources, findings, present)
+    weights = weights_without_each(sources, findings, found, chosen, present)
     for at, weight in weights {
       invariant every other, sum in sums {
-        sum.covers(sources, findings.without(other), if other < at { present + 1 } else { present })
+        sum.covers(
+          sources,
+          findings.without(chosen[other]),
+          if other < at { present + 1 } else { present },
+        )
       }
 
       spec before = sums[at]
+      spec others = findings.without(chosen[at])
+      prove weight.value() == weight_of(sources, others, present)
       sums[at].add(present, weight)
-      proof odds.adding_covers_one_more(before, sums[at], sources, findings.without(at), present)
+      proof odds.adding_covers_one_more(before, sums[at], sources, others, present)
     }
   }
 
   sums.map(sum => sum.odds() else panic("some of a possible set of results are possible"))
 }
 
-// For each finding, the prior times the others' likelihoods. It can't divide, since one may be 0.
-fn weights_without_each(sources: Sources, findings: [Finding], present: Combination) -> List<Nat> {
-  claim result.size == findings.size
+// For the finding at each of these positions, the prior times the others' likelihoods.
+fn weights_without_each(
+  sources: Sources,
+  findings: [Finding],
+  found: Odds,
+  chosen: [Size],
+  present: Combination,
+) -> List<Nat> {
+  proved require found.follows_from(sources, findings)
+  proved require every at in chosen { at < findings.size }
+
+  claim result.size == chosen.size
   claim every at, weight in result {
-    weight.value() == weight_of(sources, findings.without(at), present)
+    weight.value() == weight_of(sources, findings.without(chosen[at]), present)
   }
 
-  spec prior = odds.prior_of(sources, sources.size, present)
-  factors = findings.map(finding => finding.likelihood(present))
-  var products = List<Nat>(), earlier = odds.prior_weight(sources, present)
-  for at, factor in factors {
-    invariant products.size == at and earlier.value() == prior * fit_of_all(findings[..at], present)
-
-    // This pass gives each product the factors before its own, and the next one those after it.
-    invariant every done, product in products {
-      product.value() == prior * fit_of_all(findings[..done], present)
+  // A factor of 0 can't be divided out. If there is one, every weight that keeps it is 0.
+  if findings.find_where(finding => not finding.allows(present)) is some(misfit) {
+    prove every at in chosen {
+      at == misfit or weight_of(sources, findings.without(at), present) == 0
+    } by {
+      misfit_leaves_no_weight(sources, findings, misfit, at, present)
     }
 
-    products.push(earlier)
-    earlier = earlier.mul(factor)
+    return chosen.map(at => {
+      if at == misfit { weight_without(sources, findings, at, present) } else { Nat.zero() }
+    })
   }
 
-  var later = Nat.from_u64(1)
-  for at, factor in reverse factors {
-    invariant products.size == findings.size
-      and later.value() == fit_of_all(findings[at..], present)
-    invariant every waiting in 0..at {
-      products[waiting].value() == prior * fit_of_all(findings[..waiting], present)
-    }
-
-    invariant every done in at..products.size {
-      products[done].value() == weight_of(sources, findings.without(done), present)
-    }
-
-    proof odds.fits_multiply(findings[..at], findings[at + 1..], present)
-    proof odds.fits_multiply(findings[at..at + 1], findings[at + 1..], present)
-    prove findings[at..] == findings[at..at + 1] + findings[at + 1..]
-    products[at] = products[at].mul(later)
-    later = later.mul(factor)
+  weight = found.weight(sources, findings, present)
+  prove every at in chosen {
+    weight_of(sources, findings.without(at), present)
+      == weight.value() / fit(findings[at].point, findings[at].tally, present)
+  } by {
+    one_fit_divides_out(sources, findings, at, present)
   }
 
-  products
+  chosen.map(at => odds.leave_out(findings[at], weight, present))
+}
+
+fn weight_without(sources: Sources, findings: [Finding], at: Size, present: Combination) -> Nat {
+  proved require at < findings.size
+
+  claim result.value() == weight_of(sources, findings.without(at), present)
+
+  proof odds.fits_multiply(findings[..at], findings[at + 1..], present)
+  odds.weight(sources, findings[..at], present).mul(odds.likelihood(findings[at + 1..], present))
 }

@@ -111,7 +111,7 @@ spec fn split(
   }
 }
 
-proof fn one_fit_factors_out(findings: [Finding], at: Size, present: Combination) {
+pub proof fn one_fit_factors_out(findings: [Finding], at: Size, present: Combination) {
   require at < findings.size
 
   claim fit_of_all(findings, present)
