@@ -100,37 +100,67 @@ pub proof fn fits_multiply(some_findings: [Finding], more: [Finding], present: C
 }
 
 // Running totals of weights: over all combinations, and over those that include each source.
-pub type Sums { pub readonly total: Nat, pub readonly by_source: List<Nat> }
-  claim @by_source.size <= combination.max_sources
-  claim every sum in @by_source { sum.value() <= @total.value() }
+//
+// Of a source's two totals, with it and without it, `resting` has the one that the latest weight
+// wasn't added to. So it only changes when the source comes or goes, which for most is seldom.
+pub type Sums { pub readonly total: Nat, latest: Combination, resting: List<Nat> }
+  claim @resting.size <= combination.max_sources
+  claim every sum in @resting { sum.value() <= @total.value() }
+
+pub spec fn Sums.by_source(self) -> [Int] {
+  range_list(0, @resting.size).map(source => {
+    resting = @resting[source].value()
+    if includes(@latest, source) { @total.value() - resting } else { resting }
+  })
+}
 
 pub fn Sums.new(sources: SourceCount) -> Sums {
-  claim result.total.value() == 0 and result.by_source.size == sources
+  claim result.total.value() == 0 and result.by_source().size == sources
+  claim every sum in result.by_source() { sum == 0 }
 
-  Sums { total: Nat.zero(), by_source: List.filled(sources, Nat.zero()) }
+  Sums { total: Nat.zero(), latest: 0, resting: List.filled(sources, Nat.zero()) }
 }
 
 pub fn Sums.add(edit self, present: Combination, amount: Nat) {
   claim @total.value() == (old @total).value() + amount.value()
-  claim @by_source.size == (old @by_source).size
-  claim every source, sum in @by_source {
-    sum.value()
-      == (old @by_source)[source].value()
-        + if includes(present, source) { amount.value() } else { 0 }
+  claim @by_source().size == (old self).by_source().size
+  claim every source, sum in @by_source() {
+    sum
+      == (old self).by_source()[source] + if includes(present, source) { amount.value() } else { 0 }
   }
 
+  @turn_to(present)
   @total = @total.add(amount)
-  for source in 0..@by_source.size {
-    if includes(present, source) { @by_source[source] = @by_source[source].add(amount) }
+}
+
+fn Sums.turn_to(edit self, present: Combination) {
+  claim @latest == present and @total == old @total and @resting.size == (old @resting).size
+  claim every source, sum in @resting {
+    spec before = (old @resting)[source].value()
+    sum.value()
+      == if includes(present, source) == includes(old @latest, source) {
+        before
+      } else {
+        @total.value() - before
+      }
   }
+
+  for source in 0..@resting.size {
+    if includes(present, source) != includes(@latest, source) {
+      @resting[source] =
+        @total.checked_sub(@resting[source]) else panic("a part is within the total")
+    }
+  }
+
+  @latest = present
 }
 
 // Whether these are the sums over the first `count` combinations.
 pub spec fn Sums.covers(self, sources: Sources, findings: [Finding], count: Combination) -> Bool {
   @total.value() == total_weight(sources, findings, count)
-    and @by_source.size == sources.size
-    and every source, sum in @by_source {
-      sum.value() == source_weight(sources, findings, count, source)
+    and @by_source().size == sources.size
+    and every source in 0..sources.size {
+      @by_source()[source] == source_weight(sources, findings, count, source)
     }
 }
 
@@ -143,10 +173,10 @@ pub proof fn adding_covers_one_more(
 ) {
   require present < 1 << sources.size, before.covers(sources, findings, present)
   require after.total.value() == before.total.value() + weight_of(sources, findings, present)
-  require after.by_source.size == before.by_source.size
-  require every source, sum in after.by_source {
-    sum.value()
-      == before.by_source[source].value()
+  require after.by_source().size == before.by_source().size
+  require every source in 0..sources.size {
+    after.by_source()[source]
+      == before.by_source()[source]
         + if includes(present, source) { weight_of(sources, findings, present) } else { 0 }
   }
 
@@ -209,19 +239,24 @@ pub fn Sums.odds(self) -> Odds? {
   claim if result is some(odds) {
     odds.total == @total
       and odds.kept.is_empty()
-      and odds.of_source.size == @by_source.size
+      and odds.of_source.size == @by_source().size
       and every source, share in odds.of_source {
-        share.yes == @by_source[source] and share.whole == @total
+        share.yes.value() == @by_source()[source] and share.whole == @total
       }
   }
 
   if @total.is_zero() { return none }
-  of_source = @by_source.map(sum => Chance.of(sum, @total) else panic("a part is within the total"))
+
+  // Where no source is present, each one's resting total is the one with it.
+  var settled = copy self
+  settled.turn_to(0)
+  of_source =
+    settled.resting.map(sum => Chance.of(sum, @total) else panic("a part is within the total"))
   Odds { total: @total, of_source, kept: [] }
 }
 
-// This holds all of a dozen sources' weights after years of daily swabs.
-const room_for_weights = 256 << 20
+// This holds all of a dozen sources' weights after two years of daily swabs.
+const room_for_weights = 128 << 20
 
 fn bytes_to_keep(weight: Nat) -> Int { 64 + weight.bit_length() / 8 }
 
@@ -231,18 +266,18 @@ pub fn weigh(sources: Sources, findings: [Finding]) -> Odds? {
   claim (result is none) == every present in 0..all { weight_of(sources, findings, present) == 0 }
   claim if result is some(odds) { odds.follows_from(sources, findings) }
 
-  var sums = Sums(sources.size), kept = List<Nat>(), room = room_for_weights
+  // With just one finding, a weight is as quick to work out again as to keep.
+  var room = if findings.size > 1 { room_for_weights } else { 0 }
+  var sums = Sums(sources.size), kept = List<Nat>()
   for present in 0..combination.count(sources.size) {
-    invariant sums.total.value() == total_weight(sources, findings, present)
-    invariant every source, sum in sums.by_source {
-      sum.value() == source_weight(sources, findings, present, source)
-    }
-
+    invariant sums.covers(sources, findings, present)
     invariant room <= 0 or kept.size == present
     invariant every at, one in kept { one.value() == weight_of(sources, findings, at) }
 
     amount = weight(sources, findings, present)
+    spec before = sums
     sums.add(present, amount)
+    proof adding_covers_one_more(before, sums, sources, findings, present)
     if room > 0 {
       room -= bytes_to_keep(amount)
       kept.push(amount)
