@@ -16,7 +16,9 @@ pub type Finding {
   pub readonly tally: Tally,
   if_reached: Nat,
   if_clean: Nat,
+  ways: Nat,
 }
+  claim @ways.value() == all_ways(@point.routes)
   claim @if_reached.value() == fit_if_reached(@point.test, @tally)
   claim @if_clean.value() == fit_if_clean(@point.test, @tally)
 
@@ -77,7 +79,14 @@ pub fn Finding.new(site: Site, point: Point, tally: Tally) -> Finding {
   if_clean = false_positive.yes.pow(tally.positives)
     .mul(false_positive.no.pow(tally.negatives))
     .mul(false_negative.whole.pow(swab_count))
-  Finding { site, point, tally, if_reached, if_clean }
+  var ways = Nat.from_u64(1)
+  for at, route in point.routes {
+    invariant ways.value() == all_ways(point.routes[..at])
+
+    ways = ways.mul(route.reach.whole)
+  }
+
+  Finding { site, point, tally, if_reached, if_clean, ways }
 }
 
 // What the finding would be after one more swab.
@@ -98,17 +107,15 @@ pub fn Finding.after(self, reading: Reading) -> Finding {
 pub fn Finding.likelihood(self, present: Combination) -> Nat {
   claim result.value() == fit(@point, @tally, present)
 
-  var all = Nat.from_u64(1), clean = Nat.from_u64(1)
+  var clean = Nat.from_u64(1)
   for at, route in @point.routes {
-    invariant all.value() == all_ways(@point.routes[..at])
     invariant clean.value() == clean_ways(@point.routes[..at], present)
 
-    all = all.mul(route.reach.whole)
     clean =
       clean.mul(if includes(present, route.source) { route.reach.no } else { route.reach.whole })
   }
 
-  reached = all.checked_sub(clean) else panic("the clean ways are among all ways")
+  reached = @ways.checked_sub(clean) else panic("the clean ways are among all ways")
   reached.mul(@if_reached).add(clean.mul(@if_clean))
 }
 

@@ -191,35 +191,16 @@ fn weights_without_each(
     weight.value() == weight_of(sources, findings.without(chosen[at]), present)
   }
 
-  // A factor of 0 can't be divided out. If there is one, every weight that keeps it is 0.
-  if findings.find_where(finding => not finding.allows(present)) is some(misfit) {
-    prove every at in chosen {
-      at == misfit or weight_of(sources, findings.without(at), present) == 0
-    } by {
-      misfit_leaves_no_weight(sources, findings, misfit, at, present)
+  // If this combination can't give a finding, every weight that keeps that one is 0.
+  weight = found.weight(sources, findings, present)
+  misfit = if weight.is_zero() { findings.find_where(one => not one.allows(present)) } else { none }
+  List.filled_by(chosen.size, kind => {
+    at = chosen[kind]
+    if misfit is some(other) and other != at {
+      proof misfit_leaves_no_weight(sources, findings, other, at, present)
+      return Nat.zero()
     }
 
-    return chosen.map(at => {
-      if at == misfit { weight_without(sources, findings, at, present) } else { Nat.zero() }
-    })
-  }
-
-  weight = found.weight(sources, findings, present)
-  prove every at in chosen {
-    weight_of(sources, findings.without(at), present)
-      == weight.value() / fit(findings[at].point, findings[at].tally, present)
-  } by {
-    one_fit_divides_out(sources, findings, at, present)
-  }
-
-  chosen.map(at => odds.leave_out(findings[at], weight, present))
-}
-
-fn weight_without(sources: Sources, findings: [Finding], at: Size, present: Combination) -> Nat {
-  proved require at < findings.size
-
-  claim result.value() == weight_of(sources, findings.without(at), present)
-
-  proof odds.fits_multiply(findings[..at], findings[at + 1..], present)
-  odds.weight(sources, findings[..at], present).mul(odds.likelihood(findings[at + 1..], present))
+    odds.weight_without_one(sources, findings, at, present, weight)
+  })
 }

@@ -91,14 +91,17 @@ pub fn outcomes(
   proved require found.follows_from(sources, evidence.tested_only(every_point))
 
   findings = evidence.tested_only(every_point)
-  finding = every_point[point]
-  trial = Trial(finding)
+  swabbed_at = findings.find_where(finding => finding.site == every_point[point].site)
+  trial = Trial(every_point[point])
   var if_positive = Sums(sources.size), if_negative = Sums(sources.size)
   for present in 0..combination.count(sources.size) {
     // One more swab can't make a combination possible again.
     var others = found.weight(sources, findings, present)
     if others.is_zero() { continue }
-    if not finding.tally.is_untested() { others = odds.leave_out(finding, others, present) }
+    if swabbed_at is some(at) {
+      others = odds.weight_without_one(sources, findings, at, present, others)
+    }
+
     if_positive.add(present, others.mul(trial.if_positive.likelihood(present)))
     if_negative.add(present, others.mul(trial.if_negative.likelihood(present)))
   }

@@ -84,12 +84,43 @@ pub fn likelihood(findings: [Finding], present: Combination) -> Nat {
   likelihood(findings[..half], present).mul(likelihood(findings[half..], present))
 }
 
-// Takes a finding's factor back out of a weight that has it, and isn't 0.
-pub fn leave_out(finding: Finding, weight: Nat, present: Combination) -> Nat {
-  claim result.value() == weight.value() / fit(finding.point, finding.tally, present)
+// A combination's weight without the finding at this position, given its weight with them all.
+pub fn weight_without_one(
+  sources: Sources,
+  findings: [Finding],
+  at: Size,
+  present: Combination,
+  with_all: Nat,
+) -> Nat {
+  proved require at < findings.size and with_all.value() == weight_of(sources, findings, present)
 
-  division = weight.div_rem(finding.likelihood(present)) else panic("no factor of it is 0")
-  division.quotient
+  claim result.value() == weight_of(sources, findings.without(at), present)
+
+  // Dividing is quicker than multiplying the others, unless they're few and long. It fails for 0.
+  are_few_and_long = findings.size <= 4 and with_all.bit_length() > 2048
+  if not are_few_and_long and with_all.div_rem(findings[at].likelihood(present)) is some(division) {
+    proof one_fit_divides_out(sources, findings, at, present)
+    return division.quotient
+  }
+
+  proof fits_multiply(findings[..at], findings[at + 1..], present)
+  weight(sources, findings[..at], present).mul(likelihood(findings[at + 1..], present))
+}
+
+proof fn one_fit_divides_out(
+  sources: Sources,
+  findings: [Finding],
+  at: Size,
+  present: Combination,
+) {
+  require at < findings.size, fit(findings[at].point, findings[at].tally, present) > 0
+
+  spec factor = fit(findings[at].point, findings[at].tally, present)
+  spec rest = weight_of(sources, findings.without(at), present)
+  claim rest == weight_of(sources, findings, present) / factor
+
+  one_fit_factors_out(findings, at, present)
+  big.division_is_unique(weight_of(sources, findings, present), factor, rest, 0)
 }
 
 pub proof fn fits_multiply(some_findings: [Finding], more: [Finding], present: Combination) {

@@ -435,6 +435,21 @@ test "the tables of a plant with many points are as long as --top allows" {
   expect check_report(plant, each(7, 39, 40, 41))
 }
 
+test "hundreds of repeats at a few points match the slow model too" {
+  spot = Spot { false_positive: Ratio(49, 100), false_negative: Ratio(48, 97) }
+  suspect = Suspect { prior: Ratio(1, 3), reach: [Ratio(1, 2), Ratio(4, 5), Ratio(1, 9)] }
+  plant = Plant {
+    sources: [suspect, Suspect { ..suspect, reach: suspect.reach.reversed() }],
+    points: List.filled(3, spot),
+    taken: List.filled_by(300, at => Taken {
+      place: Place { point: at % 3 },
+      is_positive: at % 7 < 4,
+    }),
+  }
+
+  expect check_report(plant, 3)
+}
+
 test "and a plant with many rounds has a row and a column for each, whatever --top is" {
   set_time_limit(120s)
   spot = Spot { false_positive: Ratio(1, 10), false_negative: Ratio(1, 5) }

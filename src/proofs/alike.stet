@@ -1,22 +1,6 @@
 // Lemmas for the odds with one finding left out.
 part of influence
 
-proof fn one_fit_divides_out(
-  sources: Sources,
-  findings: [Finding],
-  at: Size,
-  present: Combination,
-) {
-  require at < findings.size, fit(findings[at].point, findings[at].tally, present) > 0
-
-  spec factor = fit(findings[at].point, findings[at].tally, present)
-  spec rest = weight_of(sources, findings.without(at), present)
-  claim rest == weight_of(sources, findings, present) / factor
-
-  odds.one_fit_factors_out(findings, at, present)
-  big.division_is_unique(weight_of(sources, findings, present), factor, rest, 0)
-}
-
 proof fn misfit_leaves_no_weight(
   sources: Sources,
   findings: [Finding],
