@@ -1,3 +1,4 @@
+import ./model { Round }
 import ./model_file
 import ./typos
 
