@@ -9,7 +9,8 @@ None.
 3. A negative swab counts as evidence. A point that nobody swabbed counts as none.
 4. Nothing is shown as ruled out, or as certain, unless it exactly is.
 5. The report never tells me that a product is safe.
-6. Results that can't happen under my model are flagged, and nothing is ranked, whatever the options.
+6. Results that can't happen under my model are flagged, and nothing is ranked, whatever the
+   options.
 7. A line that I mistyped is refused, and never skipped or guessed at.
 8. Commenting out a source never gives its routes, or its `off` lines, to another source.
 9. Every point that read positive is named in the report.
@@ -19,6 +20,7 @@ None.
 13. A source's Now as of a round is exactly its chance from that round's swabs and the earlier ones.
 14. Without `--as-of`, every round is weighed, and the option leaves no trace in the report.
 15. A name such as `run #2` is never silently cut short.
+16. Every chance stays exact, however many rounds there are.
 
 ## Other rules that a user would notice
 - Two swabs of one point in one round see the same residue, and only the test's errors differ
@@ -74,7 +76,8 @@ None.
   of a bit is never recommended, so there may be no recommendation. With rounds, that speaks only
   of the last round declared, or of the one given to `--as-of`.
 - For impossible results, the report names one set of points whose results can't all be true, and
-  from which no point can be dropped. There may be others.
+  from which no point can be dropped. There may be others: it's the set that's left after dropping
+  each point that can be, starting from the model's last.
 - The report warns if a test in use has error rates that add up to 100% or more.
 - It also warns of each point that read positive although no source in the first explanation can
   reach it, and lists them all, whatever `--top` is. A source that's off reaches nothing.

@@ -9,9 +9,17 @@ conflict() {
 }
 
 # Only the bagel line reaches the air vent, and it's off when that reads positive.
-sed 's/positive 0.5%/positive 0%/' "$example" | swab_daily 120 1 0 0
-sed -i '/^source bagel/a off from: day 120' model
-sed -i '/^air vent.* 120$/s/negative/positive/' results
+positive_vent() {
+  sed 's/positive 0.5%/positive 0%/' "$example" | swab_daily "$1" 1 0 0
+  sed -i "/^source bagel/a off from: day $1" model
+  sed -i "/^air vent.* $1\$/s/negative/positive/" results
+}
+
+positive_vent 30
+report_in_seconds 1
+cmp report "$(dirname "$0")/daily_impossible_30.out"
+
+positive_vent 120
 report_in_seconds 1
 test "$(conflict)" = ' air vent (day 120) 1 positive '
 
@@ -34,5 +42,5 @@ done < points
 # Nothing is ranked as of the first day either.
 mv report whole
 report_in_seconds 1 --as-of 'day 1'
-test "$(sed -n 3p report)" = 'As of day 1: not ranked, since later swabs make the results impossible'
+sed -n 3p report | grep -qx 'As of day 1: not ranked, since later swabs make the results impossible'
 sed 3d report | cmp - whole
