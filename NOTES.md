@@ -57,7 +57,7 @@ None.
   `in`, may be in any case.
 - A # begins a comment at the start of a line, or after the colon. An entry is refused if the first
   # after its colon is directly before a digit of any script, or has only invisible characters
-  between them. Like a missing colon, that's reported before any mistake in what the file says.
+  between them.
 - Only a comment on a line of its own counts as a commented-out source, and a refusal names the
   nearest one. So an old `source` line can be kept as a comment above the new one, but not between
   that and its routes or `off` lines.

@@ -6,7 +6,8 @@ pub data Entry { line_number: Int, subject: Text, value: Text }
 // A line that begins with #. `text` is all that follows that.
 pub data Comment { line_number: Int, text: Text }
 
-pub type Line = entry(Entry) | comment(Comment)
+// An entry that's `cut_short` has to be refused in its turn, after any mistakes above it.
+pub type Line = entry(Entry) | comment(Comment) | cut_short(Mistake)
 
 // Something wrong in a file. It has no line if it's about the file as a whole.
 pub data Mistake { line_number: Int?, message: Text }
@@ -14,6 +15,9 @@ pub data Mistake { line_number: Int?, message: Text }
 pub fn Entry.mistake(self, message: Str) -> Mistake {
   Mistake { line_number: @line_number, message }
 }
+
+const cut_short_advice =
+  "a # and a digit would cut this short; a space after the # makes it a comment"
 
 // Leaves out blank lines. A # begins a comment at the start of a line or after the colon, so a name
 // such as "mixer #2" is kept whole. A comment after the colon is dropped, unless it's likelier to
@@ -36,13 +40,13 @@ pub fn parse(text: Str) -> List<Line> {
     } else if not line.is_empty() {
       entry = parse_entry(line, line_number)
         else fail Mistake { line_number, message: "expected a colon, as in \"NAME: VALUE\"" }
-      if has_numbered_value(line) {
-        fail entry.mistake(
-          "a # and a digit would cut this short; a space after the # makes it a comment"
-        )
-      }
-
-      lines.push(:entry(entry))
+      lines.push(
+        if has_numbered_value(line) {
+          :cut_short(entry.mistake(cut_short_advice))
+        } else {
+          :entry(entry)
+        }
+      )
     }
   }
 

@@ -23,6 +23,7 @@ pub fn parse(text: Str) -> Model {
     match line {
       :entry(entry) => draft.add(entry)
       :comment(comment) => draft.note(comment)
+      :cut_short(mistake) => fail mistake
     }
   }
 

@@ -92,7 +92,8 @@ test "wherever a whole percentage loses its %, it's refused or still means the s
 }
 
 test "a test's name has no #, or a point that asked for kit #2 would get kit" {
-  expect refusal_of_sixth_line("test kit #2: false positive 0, false negative 0")
+  its_use = each("", "\npoint oven: kit #2")
+  expect refusal_of_sixth_line("test kit #2: false positive 0, false negative 0{its_use}")
     .starts_with("6: a test's name can't contain #")
 }
 

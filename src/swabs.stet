@@ -18,6 +18,7 @@ pub fn parse(text: Str, model: Model) -> List<Swab> {
     )
   }
 
+  claim if succeeds { not entries.parse(text).any(line => line is :cut_short(_)) }
   claim if succeeds {
     every swab in result { model.has(swab.site) }
   }
@@ -27,6 +28,7 @@ pub fn parse(text: Str, model: Model) -> List<Swab> {
   var swabs = List<Swab>()
   for line in entries.parse(text) {
     if line is :comment(comment) { refuse_if_numbered(comment) }
+    if line is :cut_short(mistake) { fail mistake }
     :entry(entry) = line else continue
     point = point_keys.find(name_key(entry.subject))
       else fail entry.mistake("the model has no point named \"{entry.subject}\"")

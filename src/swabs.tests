@@ -108,6 +108,11 @@ test "after a result too, a # and a number is a comment only with a space betwee
     ..,
   }
 
+  expect parse("ovn: negative\noven: negative #2", two_points()) fails Mistake {
+    line_number: some(1),
+    ..,
+  }
+
   expect parse("#\noven: negative # 2 of the day", two_points()).size == 1
 }
 
