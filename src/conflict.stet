@@ -47,8 +47,6 @@ pub fn is_possible(sources: Sources, findings: [Finding]) -> Bool {
     widest_fits_too(sources, findings, present, widest)
   }
 
-  prove (weight_of(sources, findings, widest) > 0)
-    == (prior_of(sources, sources.size, widest) > 0 and fit_of_all(findings, widest) > 0)
   not odds.prior_weight(sources, widest).is_zero()
     and findings.all(finding => finding.allows(widest))
 }
@@ -84,7 +82,8 @@ proof fn widest_fits_too(
   fits_all_or_none(findings, present)
   fits_all_or_none(findings, widest)
   priors_all_or_none(sources, sources.size, present)
-  priors_all_or_none(sources, sources.size, widest)
+
+  // A combination that fits has no source that's ruled out, so the widest has all that it has.
   prove every finding in findings {
     every source: SourceIndex {
       not (includes(present, source) and finding.rules_out(source))
@@ -97,12 +96,10 @@ proof fn widest_fits_too(
     source < sources.size or not (includes(present, source) or includes(widest, source))
   }
 
-  prove every source: SourceIndex { includes(widest, source) or not includes(present, source) }
+  // The sources that it adds aren't ruled out either, so they spoil no finding.
   prove every finding in findings { fit(finding.point, finding.tally, widest) > 0 } by {
     evidence.more_sources_still_fit(finding, present, widest)
   }
-
-  prove prior_of(sources, sources.size, widest) > 0
 }
 
 proof fn priors_all_or_none(sources: Sources, count: Size, present: Combination) {

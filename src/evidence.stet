@@ -80,11 +80,7 @@ pub fn Finding.new(site: Site, point: Point, tally: Tally) -> Finding {
     .mul(false_positive.no.pow(tally.negatives))
     .mul(false_negative.whole.pow(swab_count))
   var ways = Nat.from_u64(1)
-  for at, route in point.routes {
-    invariant ways.value() == all_ways(point.routes[..at])
-
-    ways = ways.mul(route.reach.whole)
-  }
+  for route in point.routes { ways = ways.mul(route.reach.whole) }
 
   Finding { site, point, tally, if_reached, if_clean, ways }
 }

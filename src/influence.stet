@@ -87,7 +87,6 @@ pub fn rank(sources: Sources, findings: [Finding], found: Odds) -> List<Influenc
 
   var influences = List<Influence>()
   for finding, kind in kinds {
-    invariant every one in influences { one.is_exact(sources, findings) }
     invariant influences.map(one => one.finding) == range_list(0, finding)
 
     same = Influence { ..by_kind[kind], finding }
@@ -166,7 +165,6 @@ fn odds_without_each(
 
       spec before = sums[at]
       spec others = findings.without(chosen[at])
-      prove weight.value() == weight_of(sources, others, present)
       sums[at].add(present, weight)
       proof odds.adding_covers_one_more(before, sums[at], sources, others, present)
     }

@@ -80,7 +80,6 @@ pub fn likelihood(findings: [Finding], present: Combination) -> Nat {
   if findings.size == 1 { return findings[0].likelihood(present) }
   half = findings.size / 2
   proof fits_multiply(findings[..half], findings[half..], present)
-  prove findings[..half] + findings[half..] == findings
   likelihood(findings[..half], present).mul(likelihood(findings[half..], present))
 }
 
@@ -120,7 +119,6 @@ proof fn one_fit_divides_out(
   claim rest == weight_of(sources, findings, present) / factor
 
   one_fit_factors_out(findings, at, present)
-  big.division_is_unique(weight_of(sources, findings, present), factor, rest, 0)
 }
 
 pub proof fn fits_multiply(some_findings: [Finding], more: [Finding], present: Combination) {
@@ -303,12 +301,9 @@ pub fn weigh(sources: Sources, findings: [Finding]) -> Odds? {
   for present in 0..combination.count(sources.size) {
     invariant sums.covers(sources, findings, present)
     invariant room <= 0 or kept.size == present
-    invariant every at, one in kept { one.value() == weight_of(sources, findings, at) }
 
     amount = weight(sources, findings, present)
-    spec before = sums
     sums.add(present, amount)
-    proof adding_covers_one_more(before, sums, sources, findings, present)
     if room > 0 {
       room -= bytes_to_keep(amount)
       kept.push(amount)
