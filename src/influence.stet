@@ -68,6 +68,34 @@ pub fn rank(sources: Sources, findings: [Finding], found: Odds) -> List<Influenc
   if sources.is_empty() { return [] }
 
   // Daily swabs give the same few findings over and over, and each is only weighed the first time.
+  (firsts, kinds) = sort_into_kinds(findings)
+  without = odds_without_each(sources, findings, found, firsts)
+  by_kind = List.filled_by(firsts.size, kind => {
+    influence_of(sources, findings, firsts[kind], without[kind], found)
+  })
+
+  var influences = List<Influence>()
+  for finding, kind in kinds {
+    // Each finding takes its kind's moves, which are exact for it too.
+    invariant every one in influences { one.is_exact(sources, findings) }
+    invariant influences.map(one => one.finding) == range_list(0, finding)
+
+    same = Influence { ..by_kind[kind], finding }
+    proof alike_move_alike(sources, findings, by_kind[kind], same)
+    influences.push(same)
+  }
+
+  sort_furthest_first(edit influences)
+  influences
+}
+
+// Returns the position of the first finding of each kind, and each finding's kind.
+fn sort_into_kinds(findings: [Finding]) -> (List<Size>, List<Size>) {
+  claim result.1.size == findings.size and every first in result.0 { first < findings.size }
+  claim every at, kind in result.1 {
+    kind < result.0.size and findings[result.0[kind]].is_like(findings[at])
+  }
+
   var firsts = List<Size>(), kinds = List<Size>()
   for at, finding in findings {
     invariant kinds.size == at and every first in firsts { first < at }
@@ -80,22 +108,7 @@ pub fn rank(sources: Sources, findings: [Finding], found: Odds) -> List<Influenc
     kinds.push(kind)
   }
 
-  without = odds_without_each(sources, findings, found, firsts)
-  by_kind = List.filled_by(firsts.size, kind => {
-    influence_of(sources, findings, firsts[kind], without[kind], found)
-  })
-
-  var influences = List<Influence>()
-  for finding, kind in kinds {
-    invariant influences.map(one => one.finding) == range_list(0, finding)
-
-    same = Influence { ..by_kind[kind], finding }
-    proof alike_move_alike(sources, findings, by_kind[kind], same)
-    influences.push(same)
-  }
-
-  sort_furthest_first(edit influences)
-  influences
+  (firsts, kinds)
 }
 
 fn influence_of(
