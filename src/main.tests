@@ -1,6 +1,7 @@
 // These tests run the real main on a simulated machine.
 import random
 import server/scenarios { CommandResult, run_command, start_command, write_file }
+import ./command/running { refused, run_on, saved_report, with_model }
 import ./small_world { World }
 
 // Either source explains a positive at the mixer, but only the gloves reach the packer.
@@ -18,19 +19,10 @@ const two_sources = """
     reaches mixer: 100%
   """
 
-fn with_model(model_text: Str, scene: fn()) {
-  scenarios.run(main, autostart: false, files: [("model", model_text)], scene)
-}
-
-fn run_on(results: Str) -> CommandResult { run_command("model -", input: results) }
-
-const expected_report: Str = embed "../test/two_sources.out"
-const expected_impossible: Str = embed "../test/impossible.out"
-
 test "the whole report, for a case that can be worked by hand" with scenarios {
   with_model(two_sources, () => {
     write_file("results", "mixer: positive\npacker: negative\n")
-    expect run_command("model results") == CommandResult { stdout: expected_report }
+    expect run_command("model results") == CommandResult { stdout: saved_report("two_sources") }
   })
 }
 
@@ -56,14 +48,14 @@ test "the same case gives the same report, however its files are written" with s
       "results",
       "# Tuesday\r\nPacker: NEGATIVE # 6:00\n\noffice: untested\nmixer:positive",
     )
-    expect run_command("model results") == CommandResult { stdout: expected_report }
+    expect run_command("model results") == CommandResult { stdout: saved_report("two_sources") }
   })
 }
 
 test "impossible results are flagged, with no ranking" with scenarios {
   with_model(two_sources, () => {
     expect run_on("mixer: positive\noffice: positive\npacker: negative")
-      == CommandResult { exit_code: 1, stdout: expected_impossible }
+      == CommandResult { exit_code: 1, stdout: saved_report("impossible") }
   })
 }
 
@@ -91,8 +83,6 @@ test "explanations past --top are added up in one row" with scenarios {
   })
 }
 
-const expected_tied_hoppers: Str = embed "../test/tied_hoppers.out"
-
 test "that row says how many of them tie with the last one listed" with scenarios {
   model_text = """
     allergen: sesame
@@ -107,7 +97,7 @@ test "that row says how many of them tie with the last one listed" with scenario
     """
   with_model(model_text, () => {
     expect run_command("model - --top 2", input: "mixer: positive\n")
-      == CommandResult { stdout: expected_tied_hoppers }
+      == CommandResult { stdout: saved_report("tied_hoppers") }
   })
 }
 
@@ -124,9 +114,6 @@ test "that warning isn't lost when a positive somewhere else has a source" with 
     expect run_on(each(alone, alone + "mixer: positive")).stdout.contains("false alarm")
   })
 }
-
-const expected_catch_all: Str = embed "../test/catch_all.out"
-const expected_two_positives: Str = embed "../test/two_positives_impossible.out"
 
 test "a positive that only a catch-all source explains is still named" with scenarios {
   model_text = """
@@ -154,7 +141,7 @@ test "a positive that only a catch-all source explains is still named" with scen
     """
   with_model(model_text, () => {
     expect run_command("model - --top 1 --brief", input: results)
-      == CommandResult { stdout: expected_catch_all }
+      == CommandResult { stdout: saved_report("catch_all") }
   })
 }
 
@@ -169,7 +156,7 @@ test "an impossible report names the positives that aren't in its conflict too" 
     """
   with_model(model_text, () => {
     expect run_command("model - --brief", input: "office: positive\nmixer: positive\n")
-      == CommandResult { exit_code: 1, stdout: expected_two_positives }
+      == CommandResult { exit_code: 1, stdout: saved_report("two_positives_impossible") }
   })
 }
 
@@ -202,8 +189,7 @@ test "five explanations are listed unless --top says otherwise" with scenarios {
   })
 }
 
-const thirteen_sources: Str = embed "../test/thirteen_sources.model"
-const expected_thirteen_sources: Str = embed "../test/thirteen_sources.out"
+const thirteen_sources: Str = embed "../test/models/thirteen_sources.model"
 
 test "every source has a row, and the other tables have as many as --top asks for" with scenarios {
   set_time_limit(120s)
@@ -219,7 +205,7 @@ test "every source has a row, and the other tables have as many as --top asks fo
     """
   with_model(thirteen_sources, () => {
     expect run_command("model - --top 8 --brief", input: results)
-      == CommandResult { stdout: expected_thirteen_sources }
+      == CommandResult { stdout: saved_report("thirteen_sources") }
   })
 }
 
@@ -318,10 +304,6 @@ test "any order of results gives one report, which flags just the impossible" (
   })
 }
 
-fn refused(message: Str) -> CommandResult {
-  CommandResult { exit_code: 2, stderr: "swabs: {message}\n" }
-}
-
 test "a bad file is refused by name and line, with no report" with scenarios {
   with_model(two_sources, () => {
     write_file("results", "mixer: positive\npackr: negative\n")
@@ -386,8 +368,6 @@ test "a bare 1 is refused, since it may have lost its %" with scenarios {
   })
 }
 
-const expected_still_accepted: Str = embed "../test/still_accepted.out"
-
 test "comments and chances that only resemble those slips are accepted" with scenarios {
   model_text = mixer_and_wrapper + """
       # source of this figure: the audit
@@ -400,11 +380,10 @@ test "comments and chances that only resemble those slips are accepted" with sce
     """
   with_model(model_text, () => {
     write_file("results", "#mixer: positive\n# 3 mixer: positive\nmixer: negative\n")
-    expect run_command("model results --brief") == CommandResult { stdout: expected_still_accepted }
+    expect run_command("model results --brief")
+      == CommandResult { stdout: saved_report("still_accepted") }
   })
 }
-
-const expected_impossible_round: Str = embed "../test/impossible_round.out"
 
 test "a source that's off can't explain a positive" with scenarios {
   model_text = """
@@ -426,7 +405,8 @@ test "a source that's off can't explain a positive" with scenarios {
     mixer: positive in Monday
     """
   with_model(model_text, () => {
-    expect run_on(results) == CommandResult { exit_code: 1, stdout: expected_impossible_round }
+    expect run_on(results)
+      == CommandResult { exit_code: 1, stdout: saved_report("impossible_round") }
   })
 }
 
@@ -448,15 +428,11 @@ const four_rounds = """
     reaches wrapper: 40%
   """
 
-const expected_planned_rounds: Str = embed "../test/planned_rounds.out"
-
 test "rounds are listed before any is swabbed, and the last has the next swab" with scenarios {
   with_model(four_rounds, () => {
-    expect run_command("-b model") == CommandResult { stdout: expected_planned_rounds }
+    expect run_command("-b model") == CommandResult { stdout: saved_report("planned_rounds") }
   })
 }
-
-const expected_four_rounds: Str = embed "../test/four_rounds.out"
 
 test "each swabbed round but the latest has a column, in any order of entry" (seed: u64)
     with scenarios {
@@ -473,23 +449,21 @@ test "each swabbed round but the latest has a column, in any order of entry" (se
   if each(false, true) { rng.shuffle(edit results) }
   with_model(four_rounds, () => {
     write_file("results", results.join("\n"))
-    expect run_command("--top 2 -b model results") == CommandResult { stdout: expected_four_rounds }
+    expect run_command("--top 2 -b model results")
+      == CommandResult { stdout: saved_report("four_rounds") }
   })
 }
 
 const two_rounds_model: Str = embed "../examples/two_rounds.model"
 const two_rounds_results: Str = embed "../examples/two_rounds.results"
-const expected_two_rounds: Str = embed "../test/two_rounds.out"
 
 test "negatives in a run without the rework bin point at the rework bin" with scenarios {
   set_time_limit(120s)
   with_model(two_rounds_model, () => {
     expect run_command("-b model -", input: two_rounds_results)
-      == CommandResult { stdout: expected_two_rounds }
+      == CommandResult { stdout: saved_report("two_rounds") }
   })
 }
-
-const expected_off_from: Str = embed "../test/off_from.out"
 
 test "off from covers a round that's declared later" with scenarios {
   model_text = """
@@ -518,7 +492,7 @@ test "off from covers a round that's declared later" with scenarios {
     """
   with_model(model_text, () => {
     write_file("results", results)
-    expect run_command("model results") == CommandResult { stdout: expected_off_from }
+    expect run_command("model results") == CommandResult { stdout: saved_report("off_from") }
   })
 }
 
@@ -551,14 +525,12 @@ test "an off line is refused under a commented-out source, or if it overlaps ano
   })
 }
 
-const expected_as_of_monday: Str = embed "../test/as_of_monday.out"
-
 test "as of Monday, the report has Monday's odds and Monday's next swab" with scenarios {
   set_time_limit(120s)
   with_model(two_rounds_model, () => {
     write_file("results", two_rounds_results)
     expect run_command("model results --as-of Monday --brief")
-      == CommandResult { stdout: expected_as_of_monday }
+      == CommandResult { stdout: saved_report("as_of_monday") }
   })
 }
 
@@ -589,14 +561,12 @@ const three_rounds_results = """
   wrapper: negative in Monday
   """
 
-const expected_as_of_middle: Str = embed "../test/as_of_middle.out"
-
 test "--as-of matches a round's name as the files do" with scenarios {
   name =
     each("tuesday  06:00", " TUESDAY\t06:00 ", "Tues\u{200b}day\u{a0}06:00", "Tuesday\u{feff}06:00")
   with_model(three_rounds, () => {
     expect run_command("model - --as-of '{name}' --top 2", input: three_rounds_results)
-      == CommandResult { stdout: expected_as_of_middle }
+      == CommandResult { stdout: saved_report("as_of_middle") }
   })
 }
 
@@ -606,26 +576,20 @@ test "--as-of takes a round whose name looks like an option" with scenarios {
   })
 }
 
-const expected_as_of_last: Str = embed "../test/as_of_last.out"
-
 test "as of the last round, every swab is weighed" with scenarios {
   with_model(three_rounds, () => {
     write_file("results", three_rounds_results)
     expect run_command("model results --as-of Wednesday --brief")
-      == CommandResult { stdout: expected_as_of_last }
+      == CommandResult { stdout: saved_report("as_of_last") }
   })
 }
-
-const expected_as_of_no_results: Str = embed "../test/as_of_no_results.out"
 
 test "--as-of chooses a first swab in a round that isn't the last declared" with scenarios {
   with_model(three_rounds, () => {
     expect run_command("model --as-of 'Tuesday 06:00' --brief")
-      == CommandResult { stdout: expected_as_of_no_results }
+      == CommandResult { stdout: saved_report("as_of_no_results") }
   })
 }
-
-const expected_as_of_impossible: Str = embed "../test/as_of_impossible.out"
 
 test "the report stops at a round that made the results impossible, but not before it"
     with scenarios {
@@ -651,7 +615,7 @@ test "the report stops at a round that made the results impossible, but not befo
   with_model(model_text, () => {
     write_file("results", results)
     expect run_command("model results --as-of second --brief")
-      == CommandResult { exit_code: 1, stdout: expected_as_of_impossible }
+      == CommandResult { exit_code: 1, stdout: saved_report("as_of_impossible") }
 
     earlier = run_command("model results --as-of first")
     note = "As of first: not ranked, since later swabs make the results impossible\n"
@@ -660,8 +624,6 @@ test "the report stops at a round that made the results impossible, but not befo
       == run_command("model results").stdout.replace("points\n", "points\n{note}")
   })
 }
-
-const expected_impossible_later: Str = embed "../test/impossible_later.out"
 
 test "an earlier round isn't ranked if later swabs make the results impossible" with scenarios {
   model_text = """
@@ -677,7 +639,7 @@ test "an earlier round isn't ranked if later swabs make the results impossible" 
   with_model(model_text, () => {
     write_file("results", "mixer: positive in Monday\nmixer: positive in Tuesday\n")
     expect run_command("model results --as-of monday")
-      == CommandResult { exit_code: 1, stdout: expected_impossible_later }
+      == CommandResult { exit_code: 1, stdout: saved_report("impossible_later") }
   })
 }
 
@@ -688,7 +650,7 @@ test "a point that read positive only in later rounds is named, but not weighed"
     scale: positive in Wednesday
     wrapper: positive in Wednesday
     """
-  expected = expected_as_of_middle.replace(
+  expected = saved_report("as_of_middle").replace(
     "1 later swab not weighed\n",
     "5 later swabs not weighed\nPositive only in later rounds: scale, wrapper\n",
   )
@@ -769,8 +731,6 @@ test "so is a numbered test or allergen" with scenarios {
   })
 }
 
-const expected_numbered_comments: Str = embed "../test/numbered_comments.out"
-
 test "a number in a point's name, or further into a comment, is accepted" with scenarios {
   model_text = """
     #1 line, after the refit
@@ -788,11 +748,9 @@ test "a number in a point's name, or further into a comment, is accepted" with s
     mixer #2: negative in run 2
     """
   with_model(model_text, () => {
-    expect run_on(results) == CommandResult { stdout: expected_numbered_comments }
+    expect run_on(results) == CommandResult { stdout: saved_report("numbered_comments") }
   })
 }
-
-const expected_turkish: Str = embed "../test/turkish.out"
 
 test "Turkish names match in another case, and are printed as declared" with scenarios {
   model_text = one_source + """
@@ -808,7 +766,7 @@ test "Turkish names match in another case, and are printed as declared" with sce
     """
   with_model(model_text, () => {
     expect run_command("model - --as-of SALI --brief", input: results)
-      == CommandResult { stdout: expected_turkish }
+      == CommandResult { stdout: saved_report("turkish") }
   })
 }
 

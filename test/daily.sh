@@ -12,7 +12,7 @@ alternate() {
 
 alternate 24
 report_in_seconds 0 --brief
-cmp report "$(dirname "$0")/daily_24.out"
+cmp report "$(dirname "$0")/reports/daily_24.out"
 
 alternate 120
 report_in_seconds 0 --top 20

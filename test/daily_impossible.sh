@@ -17,7 +17,7 @@ positive_vent() {
 
 positive_vent 30
 report_in_seconds 1
-cmp report "$(dirname "$0")/daily_impossible_30.out"
+cmp report "$(dirname "$0")/reports/daily_impossible_30.out"
 
 positive_vent 120
 report_in_seconds 1

@@ -9,7 +9,7 @@ grep -q '12 sources, in 4,096 combinations' report
 # Each source's fraction was worked out by a separate program, with Python's exact fractions.
 while read -r fraction; do
   grep -q " $fraction\$" report
-done < "$(dirname "$0")/sesame.fractions"
+done < "$(dirname "$0")/reports/sesame.fractions"
 
 sort "$examples/sesame.results" | "$PROGRAM" "$examples/sesame.model" - > sorted_report
 diff report sorted_report
