@@ -2,22 +2,8 @@
 import random
 import server/scenarios { CommandResult, run_command, start_command, write_file }
 import ./command/running { refused, run_on, saved_report, with_model }
+import ./samples { no_false_positives, one_source, two_sources }
 import ./small_world { World }
-
-// Either source explains a positive at the mixer, but only the gloves reach the packer.
-const two_sources = """
-  allergen: sesame
-  test strip: false positive 10%, false negative 20%
-  test perfect: false positive 0, false negative 0
-  point mixer: perfect
-  point packer: strip
-  point office: perfect
-  source gloves: 1/4
-    reaches mixer: 100%
-    reaches packer: 100%
-  source tahini: 1/2
-    reaches mixer: 100%
-  """
 
 test "the whole report, for a case that can be worked by hand" with scenarios {
   with_model(two_sources, () => {
@@ -68,7 +54,7 @@ test "an untested line is the same as no line, and a negative isn't" with scenar
 }
 
 test "sources that tie share a rank" with scenarios {
-  with_model(two_sources + "\nsource rework: 0.5", () => {
+  with_model(two_sources + "source rework: 0.5", () => {
     printed = run_command("model").stdout
     expect ["1  tahini", "1  rework", "3  gloves"].all(row => printed.contains(row))
   })
@@ -109,22 +95,17 @@ test "a positive that's put down to a false alarm comes with a warning" with sce
 }
 
 test "that warning isn't lost when a positive somewhere else has a source" with scenarios {
-  with_model(two_sources + "\npoint finished bar: strip", () => {
+  with_model(two_sources + "point finished bar: strip", () => {
     alone = "finished bar: positive\n".repeat(3)
     expect run_on(each(alone, alone + "mixer: positive")).stdout.contains("false alarm")
   })
 }
 
 test "a positive that only a catch-all source explains is still named" with scenarios {
-  model_text = """
-    allergen: sesame
-    test strip: false positive 1%, false negative 5%
+  model_text = one_source + """
     test lab: false positive 0.5%, false negative 2%
-    point mixer: strip
     point wrapper: strip
     point finished bar: lab
-    source rework bin: 10%
-      reaches mixer: 80%
     source something else: 100%
       reaches mixer: 1%
       reaches wrapper: 1%
@@ -146,15 +127,7 @@ test "a positive that only a catch-all source explains is still named" with scen
 }
 
 test "an impossible report names the positives that aren't in its conflict too" with scenarios {
-  model_text = """
-    allergen: sesame
-    test perfect: false positive 0%, false negative 0%
-    point mixer: perfect
-    point office: perfect
-    source rework bin: 10%
-      reaches mixer: 80%
-    """
-  with_model(model_text, () => {
+  with_model(no_false_positives + "point office: strip", () => {
     expect run_command("model - --brief", input: "office: positive\nmixer: positive\n")
       == CommandResult { exit_code: 1, stdout: saved_report("two_positives_impossible") }
   })
@@ -184,7 +157,7 @@ test "thousands of negatives all count, and still rule nothing out" with scenari
 }
 
 test "five explanations are listed unless --top says otherwise" with scenarios {
-  with_model(two_sources + "\nsource rework: 0.5", () => {
+  with_model(two_sources + "source rework: 0.5", () => {
     expect run_command("model").stdout.contains("(3 other explanations, 3 tied with rank 5)")
   })
 }
@@ -321,8 +294,8 @@ test "a bad file is refused by name and line, with no report" with scenarios {
 // A zero-width space often comes along with text that's pasted from a web page or a chat.
 test "an invisible character can't hide a positive, or let a source in twice" with scenarios {
   with_model(two_sources, () => {
-    write_file("hidden", two_sources + "\npoint \u{200b}#3 belt: strip")
-    write_file("twice", two_sources + "\nsource tahini\u{200b}: 1/2")
+    write_file("hidden", two_sources + "point \u{200b}#3 belt: strip")
+    write_file("twice", two_sources + "source tahini\u{200b}: 1/2")
     expect run_command("hidden -", input: "#3 belt: positive")
       == refused("hidden:12: a point's name can't begin with #, or its results would be comments")
     expect run_command("twice")
@@ -330,18 +303,9 @@ test "an invisible character can't hide a positive, or let a source in twice" wi
   })
 }
 
-const mixer_and_wrapper = """
-  allergen: sesame
-  test strip: false positive 1%, false negative 5%
-  point mixer: strip
-  point wrapper: strip
-  source rework bin: 10%
-
-  """
-
 test "a route is refused if its source is commented out" with scenarios {
-  model_text = mixer_and_wrapper + """
-      reaches mixer: 80%
+  model_text = one_source + """
+    point wrapper: strip
     # source gloves: 10%
       reaches wrapper: 90%
     """
@@ -352,7 +316,7 @@ test "a route is refused if its source is commented out" with scenarios {
 }
 
 test "a result that begins with a point's number is refused, and not skipped" with scenarios {
-  model_text = mixer_and_wrapper.replace("mixer", "mixer #3") + "  reaches mixer #3: 80%"
+  model_text = one_source.replace("mixer", "mixer #3") + "point wrapper: strip"
   with_model(model_text, () => {
     write_file("results", "wrapper: negative\n#3 mixer: positive\n")
     expect run_command("model results") == refused(
@@ -362,14 +326,15 @@ test "a result that begins with a point's number is refused, and not skipped" wi
 }
 
 test "a bare 1 is refused, since it may have lost its %" with scenarios {
-  with_model(mixer_and_wrapper + "  reaches mixer: 80%\n  reaches wrapper: 1", () => {
+  with_model(one_source + "point wrapper: strip\n  reaches wrapper: 1", () => {
     expect run_on("wrapper: negative")
       == refused(`model:7: "1" could mean 1% or 100%, so write one of those`)
   })
 }
 
 test "comments and chances that only resemble those slips are accepted" with scenarios {
-  model_text = mixer_and_wrapper + """
+  model_text = one_source.replace("  reaches mixer: 80%\n", "") + """
+    point wrapper: strip
       # source of this figure: the audit
       reaches mixer: 1.0
       reaches wrapper: 0
@@ -386,16 +351,11 @@ test "comments and chances that only resemble those slips are accepted" with sce
 }
 
 test "a source that's off can't explain a positive" with scenarios {
-  model_text = """
-    allergen: sesame
-    test lab: false positive 0%, false negative 5%
+  model_text = no_false_positives + """
     round: Monday
     round: Tuesday
-    point mixer: lab
-    point wrapper: lab
-    source rework bin: 20%
-      reaches mixer: 85%
       off in: Tuesday
+    point wrapper: strip
     source gloves: 10%
       reaches wrapper: 40%
     """
@@ -506,20 +466,12 @@ test "a result with no round is refused, unless it's untested" with scenarios {
 
 test "an off line is refused under a commented-out source, or if it overlaps another"
     with scenarios {
-  head = """
-    allergen: sesame
-    test strip: false positive 2%, false negative 10%
-    round: Monday
-    round: Tuesday
-    point mixer: strip
-    source rework bin: 20%
-      reaches mixer: 85%
-    """
-  with_model(head + "\n# source gloves: 10%\n#   reaches mixer: 40%\n  off in: Tuesday\n", () => {
+  head = one_source + "round: Monday\nround: Tuesday\n"
+  with_model(head + "# source gloves: 10%\n#   reaches mixer: 40%\n  off in: Tuesday\n", () => {
     expect run_on("mixer: positive in Monday\n")
       == refused(`model:10: the source "gloves" is commented out, so comment out this line too`)
 
-    write_file("model", head + "\n  off in: Tuesday\n  off from: Monday\n")
+    write_file("model", head + "  off in: Tuesday\n  off from: Monday\n")
     expect run_on("mixer: positive in Monday\n")
       == refused(`model:9: this source is already off in "Tuesday"`)
   })
@@ -593,17 +545,12 @@ test "--as-of chooses a first swab in a round that isn't the last declared" with
 
 test "the report stops at a round that made the results impossible, but not before it"
     with scenarios {
-  model_text = """
-    allergen: sesame
-    test lab: false positive 0%, false negative 5%
+  model_text = no_false_positives + """
+    point wrapper: strip
+      reaches wrapper: 40%
     round: first
     round: second
     round: third
-    point mixer: lab
-    point wrapper: lab
-    source rework bin: 20%
-      reaches mixer: 80%
-      reaches wrapper: 40%
       off from: second
     """
   results = """
@@ -626,16 +573,7 @@ test "the report stops at a round that made the results impossible, but not befo
 }
 
 test "an earlier round isn't ranked if later swabs make the results impossible" with scenarios {
-  model_text = """
-    allergen: sesame
-    test strip: false positive 0%, false negative 5%
-    round: Monday
-    round: Tuesday
-    point mixer: strip
-    source rework bin: 10%
-      reaches mixer: 80%
-      off in: Tuesday
-    """
+  model_text = no_false_positives + "round: Monday\nround: Tuesday\n  off in: Tuesday\n"
   with_model(model_text, () => {
     write_file("results", "mixer: positive in Monday\nmixer: positive in Tuesday\n")
     expect run_command("model results --as-of monday")
@@ -668,16 +606,7 @@ test "--as-of refuses a name that's no round's, even if the model has none" with
     expect run_command("model results --as-of '{name}'")
       == refused("--as-of: the model has no round named \"{name}\"")
 
-    write_file(
-      "model",
-      """
-        allergen: sesame
-        test strip: false positive 2%, false negative 10%
-        point mixer: strip
-        source rework bin: 20%
-          reaches mixer: 80%
-        """,
-    )
+    write_file("model", one_source)
     write_file("results", "mixer: negative\n")
     expect run_command("model results --as-of Monday")
       == refused(`--as-of: the model has no round named "Monday"`)
@@ -697,15 +626,6 @@ test "the help shows --as-of" with scenarios {
     expect run_command("--help").stdout.contains("--as-of ROUND  weigh only this round")
   })
 }
-
-const one_source = """
-  allergen: sesame
-  test strip: false positive 1%, false negative 5%
-  point mixer: strip
-  source rework bin: 10%
-    reaches mixer: 80%
-
-  """
 
 fn cut_short(place: Str) -> CommandResult {
   refused("{place}: a # and a digit would cut this short; a space after the # makes it a comment")
