@@ -1,9 +1,9 @@
 // These tests run the real main on a simulated machine.
 import random
 import server/scenarios { CommandResult, run_command, start_command, write_file }
-import ./command/running { refused, run_on, saved_report, with_model }
 import ./samples { no_false_positives, one_source, two_sources }
 import ./small_world { World }
+import ./command/running { refused, run_on, saved_report, with_model }
 
 test "the whole report, for a case that can be worked by hand" with scenarios {
   with_model(two_sources, () => {
@@ -235,22 +235,6 @@ test "the printed fractions match the slow model" (world: World) with scenarios 
   })
 }
 
-test "so do those as of Monday, whatever possible swabs Tuesday has" (drawn: World) with scenarios {
-  world = World { ..drawn, has_rounds: true }
-  known = world.taken.filter(swab => swab.day is :monday)
-  with_model(world.model_text(), () => {
-    outcome = run_command("model - --as-of monday", input: world.results_text(world.taken))
-    if world.joint(world.taken).sum() == 0 {
-      expect outcome.exit_code == 1 and not outcome.stdout.contains("Rank")
-      return
-    }
-
-    for source, fraction in world.source_fractions(known) {
-      expect outcome.stdout.contains("\n  s{source}  {fraction}\n")
-    }
-  })
-}
-
 test "even with every source ruled out, no product is called safe" with scenarios {
   with_model(two_sources, () => {
     printed = run_on("mixer: negative\npacker: negative\noffice: negative").stdout
@@ -347,283 +331,6 @@ test "comments and chances that only resemble those slips are accepted" with sce
     write_file("results", "#mixer: positive\n# 3 mixer: positive\nmixer: negative\n")
     expect run_command("model results --brief")
       == CommandResult { stdout: saved_report("still_accepted") }
-  })
-}
-
-test "a source that's off can't explain a positive" with scenarios {
-  model_text = no_false_positives + """
-    round: Monday
-    round: Tuesday
-      off in: Tuesday
-    point wrapper: strip
-    source gloves: 10%
-      reaches wrapper: 40%
-    """
-  results = """
-    mixer: positive in Tuesday
-    wrapper: negative in Tuesday
-    mixer: positive in Monday
-    """
-  with_model(model_text, () => {
-    expect run_on(results)
-      == CommandResult { exit_code: 1, stdout: saved_report("impossible_round") }
-  })
-}
-
-const four_rounds = """
-  allergen: sesame
-  test strip: false positive 2%, false negative 10%
-  point mixer: strip
-  point wrapper: strip
-  round: first
-  round: second
-  round: third
-  round: fourth
-  source rework bin: 20%
-    reaches mixer: 85%
-    off in: fourth
-    reaches wrapper: 60%
-    off in: second
-  source gloves: 1%
-    reaches wrapper: 40%
-  """
-
-test "rounds are listed before any is swabbed, and the last has the next swab" with scenarios {
-  with_model(four_rounds, () => {
-    expect run_command("-b model") == CommandResult { stdout: saved_report("planned_rounds") }
-  })
-}
-
-test "each swabbed round but the latest has a column, in any order of entry" (seed: u64)
-    with scenarios {
-  var results = [
-    "wrapper: positive in fourth",
-    "mixer: positive in third",
-    "mixer: negative in fourth",
-    "wrapper: positive in first",
-    "mixer: positive in first",
-    "mixer: negative in first",
-  ]
-
-  var rng = random.new(seed)
-  if each(false, true) { rng.shuffle(edit results) }
-  with_model(four_rounds, () => {
-    write_file("results", results.join("\n"))
-    expect run_command("--top 2 -b model results")
-      == CommandResult { stdout: saved_report("four_rounds") }
-  })
-}
-
-const two_rounds_model: Str = embed "../examples/two_rounds.model"
-const two_rounds_results: Str = embed "../examples/two_rounds.results"
-
-test "negatives in a run without the rework bin point at the rework bin" with scenarios {
-  set_time_limit(120s)
-  with_model(two_rounds_model, () => {
-    expect run_command("-b model -", input: two_rounds_results)
-      == CommandResult { stdout: saved_report("two_rounds") }
-  })
-}
-
-test "off from covers a round that's declared later" with scenarios {
-  model_text = """
-    allergen: sesame
-    test perfect: false positive 0%, false negative 0%
-    round: Mon 06:00
-    round: Mon 14:00  # after the wet clean
-    point mixer: perfect
-    point wrapper: perfect
-    source rework bin: 20%
-      reaches mixer: 50%
-      reaches wrapper: 30%
-    source mixer seal: 10%
-      off from: MON 14:00
-      reaches mixer: 80%
-    source gloves: 25%
-      off from: Mon 06:00
-      reaches mixer: 60%
-      reaches wrapper: 90%
-    round: Tue
-    """
-  results = """
-    mixer: negative in mon  14:00
-    wrapper: untested in Tue
-    mixer: positive in Mon 06:00
-    """
-  with_model(model_text, () => {
-    write_file("results", results)
-    expect run_command("model results") == CommandResult { stdout: saved_report("off_from") }
-  })
-}
-
-test "a result with no round is refused, unless it's untested" with scenarios {
-  with_model(four_rounds, () => {
-    write_file("results", "mixer: positive in first\nwrapper: untested\nwrapper: negative\n")
-    expect run_command("model results")
-      == refused(`results:3: expected a result and its round, such as "positive in first"`)
-  })
-}
-
-test "an off line is refused under a commented-out source, or if it overlaps another"
-    with scenarios {
-  head = one_source + "round: Monday\nround: Tuesday\n"
-  with_model(head + "# source gloves: 10%\n#   reaches mixer: 40%\n  off in: Tuesday\n", () => {
-    expect run_on("mixer: positive in Monday\n")
-      == refused(`model:10: the source "gloves" is commented out, so comment out this line too`)
-
-    write_file("model", head + "  off in: Tuesday\n  off from: Monday\n")
-    expect run_on("mixer: positive in Monday\n")
-      == refused(`model:9: this source is already off in "Tuesday"`)
-  })
-}
-
-test "as of Monday, the report has Monday's odds and Monday's next swab" with scenarios {
-  set_time_limit(120s)
-  with_model(two_rounds_model, () => {
-    write_file("results", two_rounds_results)
-    expect run_command("model results --as-of Monday --brief")
-      == CommandResult { stdout: saved_report("as_of_monday") }
-  })
-}
-
-const three_rounds = """
-  allergen: sesame
-  test strip: false positive 2%, false negative 10%
-  round: Monday
-  round: Tuesday 06:00
-  round: Wednesday
-  point scale: strip
-  point mixer: strip
-  point wrapper: strip
-  source rework bin: 20%
-    reaches mixer: 80%
-    reaches wrapper: 40%
-    off in: Tuesday 06:00
-  source shared scoop: 10%
-    reaches scale: 90%
-    reaches mixer: 50%
-    off from: Wednesday
-  """
-
-const three_rounds_results = """
-  wrapper: negative in Wednesday
-  mixer: negative in Tuesday 06:00
-  scale: untested in Wednesday
-  mixer: positive in Monday
-  wrapper: negative in Monday
-  """
-
-test "--as-of matches a round's name as the files do" with scenarios {
-  name =
-    each("tuesday  06:00", " TUESDAY\t06:00 ", "Tues\u{200b}day\u{a0}06:00", "Tuesday\u{feff}06:00")
-  with_model(three_rounds, () => {
-    expect run_command("model - --as-of '{name}' --top 2", input: three_rounds_results)
-      == CommandResult { stdout: saved_report("as_of_middle") }
-  })
-}
-
-test "--as-of takes a round whose name looks like an option" with scenarios {
-  with_model(three_rounds + "\nround: -night", () => {
-    expect run_command("model --as-of -night").stdout.contains("\nAs of -night: 0 later swabs")
-  })
-}
-
-test "as of the last round, every swab is weighed" with scenarios {
-  with_model(three_rounds, () => {
-    write_file("results", three_rounds_results)
-    expect run_command("model results --as-of Wednesday --brief")
-      == CommandResult { stdout: saved_report("as_of_last") }
-  })
-}
-
-test "--as-of chooses a first swab in a round that isn't the last declared" with scenarios {
-  with_model(three_rounds, () => {
-    expect run_command("model --as-of 'Tuesday 06:00' --brief")
-      == CommandResult { stdout: saved_report("as_of_no_results") }
-  })
-}
-
-test "the report stops at a round that made the results impossible, but not before it"
-    with scenarios {
-  model_text = no_false_positives + """
-    point wrapper: strip
-      reaches wrapper: 40%
-    round: first
-    round: second
-    round: third
-      off from: second
-    """
-  results = """
-    mixer: positive in first
-    mixer: positive in second
-    mixer: negative in third
-    wrapper: negative in third
-    """
-  with_model(model_text, () => {
-    write_file("results", results)
-    expect run_command("model results --as-of second --brief")
-      == CommandResult { exit_code: 1, stdout: saved_report("as_of_impossible") }
-
-    earlier = run_command("model results --as-of first")
-    note = "As of first: not ranked, since later swabs make the results impossible\n"
-    expect earlier.exit_code == 1
-    expect earlier.stdout
-      == run_command("model results").stdout.replace("points\n", "points\n{note}")
-  })
-}
-
-test "an earlier round isn't ranked if later swabs make the results impossible" with scenarios {
-  model_text = no_false_positives + "round: Monday\nround: Tuesday\n  off in: Tuesday\n"
-  with_model(model_text, () => {
-    write_file("results", "mixer: positive in Monday\nmixer: positive in Tuesday\n")
-    expect run_command("model results --as-of monday")
-      == CommandResult { exit_code: 1, stdout: saved_report("impossible_later") }
-  })
-}
-
-test "a point that read positive only in later rounds is named, but not weighed" with scenarios {
-  later = """
-    wrapper: positive in Wednesday
-    mixer: positive in Wednesday
-    scale: positive in Wednesday
-    wrapper: positive in Wednesday
-    """
-  expected = saved_report("as_of_middle").replace(
-    "1 later swab not weighed\n",
-    "5 later swabs not weighed\nPositive only in later rounds: scale, wrapper\n",
-  )
-  with_model(three_rounds, () => {
-    write_file("results", "{later}\n{three_rounds_results}")
-    expect run_command("model results --as-of 'Tuesday 06:00' --top 2")
-      == CommandResult { stdout: expected }
-  })
-}
-
-test "--as-of refuses a name that's no round's, even if the model has none" with scenarios {
-  name = each("Thursday", "Tuesday", "Monday #2", "")
-  with_model(three_rounds, () => {
-    write_file("results", three_rounds_results)
-    expect run_command("model results --as-of '{name}'")
-      == refused("--as-of: the model has no round named \"{name}\"")
-
-    write_file("model", one_source)
-    write_file("results", "mixer: negative\n")
-    expect run_command("model results --as-of Monday")
-      == refused(`--as-of: the model has no round named "Monday"`)
-  })
-}
-
-test "a bad line is refused even in a round that isn't weighed" with scenarios {
-  with_model(three_rounds, () => {
-    write_file("results", "mixer: positive in Monday\nwraper: negative in Wednesday\n")
-    expect run_command("model results --as-of {each("Monday", "Thursday")}")
-      == refused(`results:2: the model has no point named "wraper"`)
-  })
-}
-
-test "the help shows --as-of" with scenarios {
-  with_model(three_rounds, () => {
-    expect run_command("--help").stdout.contains("--as-of ROUND  weigh only this round")
   })
 }
 

@@ -28,3 +28,6 @@ pub const two_sources = """
     reaches mixer: 100%
 
   """
+
+pub const two_rounds_model: Str = embed "../examples/two_rounds.model"
+pub const two_rounds_results: Str = embed "../examples/two_rounds.results"
