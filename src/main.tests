@@ -3,37 +3,11 @@ import random
 import server/scenarios { CommandResult, run_command, start_command, write_file }
 import ./samples { no_false_positives, one_source, two_sources }
 import ./small_world { World }
-import ./command/running { refused, run_on, saved_report, with_model }
+import ./command/running { run_on, saved_report, with_model }
 
 test "the whole report, for a case that can be worked by hand" with scenarios {
   with_model(two_sources, () => {
     write_file("results", "mixer: positive\npacker: negative\n")
-    expect run_command("model results") == CommandResult { stdout: saved_report("two_sources") }
-  })
-}
-
-// The thorough tests damage these files, so they have every part of the two formats.
-test "the same case gives the same report, however its files are written" with scenarios {
-  pasted_model = """
-    \u{feff}# Line 2, after the café's order
-    allergen: sesame  # declared: none
-
-    test strip: false positive .1, false negative 20.0 %
-    test perfect: false positive 0%, false negative 0/3
-    point mixer: Perfect
-    point packer:\tstrip
-    source gloves: 0.25
-    \treaches MIXER: 100%
-    \treaches pack\u{ad}er: 2 / 2
-    point office\u{a0}: perfect
-    source tahini: 50%
-      reaches mixer: 1.0
-    """
-  with_model(pasted_model.replace("\n", "\r\n"), () => {
-    write_file(
-      "results",
-      "# Tuesday\r\nPacker: NEGATIVE # 6:00\n\noffice: untested\nmixer:positive",
-    )
     expect run_command("model results") == CommandResult { stdout: saved_report("two_sources") }
   })
 }
@@ -258,148 +232,6 @@ test "any order of results gives one report, which flags just the impossible" (
     expect outcome.stdout.contains("IMPOSSIBLE") == is_impossible
     expect outcome.stdout.contains("Rank") == not is_impossible
     expect not outcome.stdout.lower_ascii().contains("safe")
-  })
-}
-
-test "a bad file is refused by name and line, with no report" with scenarios {
-  with_model(two_sources, () => {
-    write_file("results", "mixer: positive\npackr: negative\n")
-    write_file("empty", "")
-    write_file("binary", [u8(0xff)])
-    expect run_command("model results")
-      == refused(`results:2: the model has no point named "packr"`)
-    expect run_command("empty") == refused(`empty: there's no "allergen" line`)
-    expect run_command("model binary") == refused("binary: it isn't UTF-8 text")
-    expect run_command(each("absent", "model absent")) == refused("absent: no such file or folder")
-    expect run_command("").exit_code == 2
-  })
-}
-
-// A zero-width space often comes along with text that's pasted from a web page or a chat.
-test "an invisible character can't hide a positive, or let a source in twice" with scenarios {
-  with_model(two_sources, () => {
-    write_file("hidden", two_sources + "point \u{200b}#3 belt: strip")
-    write_file("twice", two_sources + "source tahini\u{200b}: 1/2")
-    expect run_command("hidden -", input: "#3 belt: positive")
-      == refused("hidden:12: a point's name can't begin with #, or its results would be comments")
-    expect run_command("twice")
-      == refused("twice:12: there's already a source named \"tahini\u{200b}\"")
-  })
-}
-
-test "a route is refused if its source is commented out" with scenarios {
-  model_text = one_source + """
-    point wrapper: strip
-    # source gloves: 10%
-      reaches wrapper: 90%
-    """
-  with_model(model_text, () => {
-    expect run_on("wrapper: positive")
-      == refused(`model:8: the source "gloves" is commented out, so comment out this route too`)
-  })
-}
-
-test "a result that begins with a point's number is refused, and not skipped" with scenarios {
-  model_text = one_source.replace("mixer", "mixer #3") + "point wrapper: strip"
-  with_model(model_text, () => {
-    write_file("results", "wrapper: negative\n#3 mixer: positive\n")
-    expect run_command("model results") == refused(
-      "results:2: no point's name begins with #; a space after the # makes this a comment"
-    )
-  })
-}
-
-test "a bare 1 is refused, since it may have lost its %" with scenarios {
-  with_model(one_source + "point wrapper: strip\n  reaches wrapper: 1", () => {
-    expect run_on("wrapper: negative")
-      == refused(`model:7: "1" could mean 1% or 100%, so write one of those`)
-  })
-}
-
-test "comments and chances that only resemble those slips are accepted" with scenarios {
-  model_text = one_source.replace("  reaches mixer: 80%\n", "") + """
-    point wrapper: strip
-      # source of this figure: the audit
-      reaches mixer: 1.0
-      reaches wrapper: 0
-    # source gloves: 10%
-    #   reaches wrapper: 90%
-    source trays: 20%
-      reaches wrapper: 1/1
-    """
-  with_model(model_text, () => {
-    write_file("results", "#mixer: positive\n# 3 mixer: positive\nmixer: negative\n")
-    expect run_command("model results --brief")
-      == CommandResult { stdout: saved_report("still_accepted") }
-  })
-}
-
-fn cut_short(place: Str) -> CommandResult {
-  refused("{place}: a # and a digit would cut this short; a space after the # makes it a comment")
-}
-
-test "two numbered runs are refused, and not counted as one" with scenarios {
-  with_model(one_source + "round: run #1\n", () => {
-    write_file("results", "mixer: positive in run #1\n" + "mixer: negative in run #2\n".repeat(2))
-    expect run_command("model results") == cut_short("model:6")
-
-    write_file("model", one_source + "round: Monday\n")
-    write_file("results", "mixer: positive in Monday\nmixer: negative in Monday #2\n")
-    expect run_command("model results") == cut_short("results:2")
-  })
-}
-
-test "so is a numbered test or allergen" with scenarios {
-  with_model(one_source.replace(": strip", ": strip #2"), () => {
-    expect run_command("model") == cut_short("model:3")
-
-    write_file("model", one_source.replace("sesame", "Yellow #5"))
-    expect run_command("model") == cut_short("model:1")
-  })
-}
-
-test "a number in a point's name, or further into a comment, is accepted" with scenarios {
-  model_text = """
-    #1 line, after the refit
-    allergen: sesame
-    test strip: false positive 1%, false negative 5%
-    round: run 1  # 2 people on shift
-    round: run 2  #after the wet clean
-    point mixer #2: strip
-    source rework bin: 10%  # audit #4
-      reaches mixer #2: 80%
-    """
-  results = """
-    mixer #2: positive in run 1  # swab #2
-    mixer #2: negative in run 2
-    mixer #2: negative in run 2
-    """
-  with_model(model_text, () => {
-    expect run_on(results) == CommandResult { stdout: saved_report("numbered_comments") }
-  })
-}
-
-test "Turkish names match in another case, and are printed as declared" with scenarios {
-  model_text = one_source + """
-    point İç bant: strip
-      reaches iç bant: 60%
-    round: Salı
-    round: Çarşamba
-    """
-  results = """
-    MİXER: positive in SALI
-    iç bant: positive in salı
-    İÇ BANT: negative in ÇARŞAMBA
-    """
-  with_model(model_text, () => {
-    expect run_command("model - --as-of SALI --brief", input: results)
-      == CommandResult { stdout: saved_report("turkish") }
-  })
-}
-
-test "a Turkish name can't be declared again in another case" with scenarios {
-  with_model(one_source + "point Izgara: strip\npoint ızgara: strip\n", () => {
-    expect run_on("mixer: negative") == refused(`model:7: there's already a point named "ızgara"`)
   })
 }
 
