@@ -89,6 +89,40 @@ test "a point that read positive only in later rounds is named, but not weighed"
   })
 }
 
+test "points that read positive only later are in the model's order, whatever --top is"
+    with scenarios {
+  model_text = """
+    allergen: sesame
+    test strip: false positive 2%, false negative 10%
+    round: Monday
+    round: Tuesday
+    round: Wednesday
+    point scale: strip
+    point mixer: strip
+    point wrapper: strip
+    source rework bin: 20%
+      reaches mixer: 80%
+      reaches wrapper: 40%
+    source shared scoop: 10%
+      reaches scale: 90%
+      reaches mixer: 50%
+      off in: Tuesday
+    """
+  results = """
+    wrapper: positive in Wednesday
+    mixer: positive in Monday
+    scale: negative in Tuesday
+    mixer: positive in Wednesday
+    scale: positive in Wednesday
+    wrapper: negative in Monday
+    """
+  with_model(model_text, () => {
+    write_file("results", results)
+    expect run_command("model results --as-of Tuesday --top 1 --brief")
+      == CommandResult { stdout: saved_report("as_of_later_positives") }
+  })
+}
+
 test "the report stops at a round that made the results impossible, but not before it"
     with scenarios {
   model_text = no_false_positives + """

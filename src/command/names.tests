@@ -29,6 +29,27 @@ test "the same case gives the same report, however its files are written" with s
   })
 }
 
+test "pasted files are read as they look, even where a round's name has the word in"
+    with scenarios {
+  model_text = """
+    \u{feff}allergen: sesame
+    test rapid strip: false positive 2%, false negative 10%
+    round: check in 06:00
+    point big\u{a0}mixer:\tRapid  Strip
+    source rework bin: 1/8
+    \treaches BIG mi\u{200b}xer: 0.75
+
+    """
+  results = """
+    Big Mixer: POSITIVE IN Check\u{a0}In 06:00
+    big mixer: untested
+    big mixer: negative in check in 06:00
+    """
+  with_model(model_text.replace("\n", "\r\n"), () => {
+    expect run_on(results.replace("\n", "\r\n")) == CommandResult { stdout: saved_report("pasted") }
+  })
+}
+
 // A zero-width space often comes along with text that's pasted from a web page or a chat.
 test "an invisible character can't hide a positive, or let a source in twice" with scenarios {
   with_model(two_sources, () => {

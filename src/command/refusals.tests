@@ -108,3 +108,30 @@ test "a number in a point's name, or further into a comment, is accepted" with s
     expect run_on(results) == CommandResult { stdout: saved_report("numbered_comments") }
   })
 }
+
+test "a numbered value is refused in its turn, after any mistake above it" with scenarios {
+  with_model(one_source, () => {
+    write_file("results", "mixer: negative\nmixr: positive\nmixer: negative #2\n")
+    expect run_command("model results") == refused(`results:2: the model has no point named "mixr"`)
+  })
+}
+
+test "a numbered value is refused before any other mistake in its line or below" with scenarios {
+  with_model(one_source, () => {
+    expect run_on("mixr: negative #2\nmixr: positive\n") == cut_short("-:1")
+
+    write_file("model", "sauce gloves: 10% #2\nreaches oven: 5%\n")
+    expect run_command("model") == cut_short("model:1")
+  })
+}
+
+test "a line that can't be read at all is refused before any mistake above it" with scenarios {
+  (line, message) = each(
+    ("point be\u{200e}lt: strip", "this line has a control character"),
+    ("point belt strip", `expected a colon, as in "NAME: VALUE"`),
+  )
+  with_model(one_source + "  reaches oven: {each("5%", "5% #2")}\n{line}\n", () => {
+    write_file("results", "mixer: negative\n")
+    expect run_command("model results") == refused("model:7: {message}")
+  })
+}

@@ -87,6 +87,40 @@ test "off from covers a round that's declared later" with scenarios {
   })
 }
 
+test "results that recur in several rounds each have a row among the moves" with scenarios {
+  model_text = """
+    allergen: sesame
+    test strip: false positive 2%, false negative 10%
+    test lab: false positive 0%, false negative 5%
+    round: day 1
+    round: day 2
+    round: day 3
+    point mixer: strip
+    point wrapper: lab
+    source rework bin: 20%
+      reaches mixer: 80%
+      reaches wrapper: 40%
+      off in: day 2
+    source gloves: 10%
+      reaches wrapper: 60%
+    source trays: 30%
+      reaches mixer: 25%
+    """
+  results = """
+    mixer: negative in day 1
+    wrapper: positive in day 1
+    mixer: negative in day 2
+    wrapper: negative in day 2
+    mixer: negative in day 3
+    wrapper: negative in day 3
+    """
+  with_model(model_text, () => {
+    write_file("results", results)
+    expect run_command("model results --top 6")
+      == CommandResult { stdout: saved_report("recurring") }
+  })
+}
+
 test "a source that's off can't explain a positive" with scenarios {
   model_text = no_false_positives + """
     round: Monday

@@ -1,5 +1,5 @@
 // The report's tables: their ranks, their lengths, the moves and the next swab.
-import server/scenarios { CommandResult, run_command }
+import server/scenarios { CommandResult, run_command, write_file }
 import ../report
 import ../samples { two_sources }
 import ./running { run_on, saved_report, with_model }
@@ -89,5 +89,28 @@ test "a first swab is recommended before there are any results" with scenarios {
 test "no swab is recommended when none would tell anything" with scenarios {
   with_model(two_sources, () => {
     expect run_on("mixer: negative").stdout.contains("NEXT SWAB: no recommendation\n")
+  })
+}
+
+test "a settled investigation has one explanation, and no next swab" with scenarios {
+  model_text = """
+    allergen: sesame
+    test perfect: false positive 0%, false negative 0%
+    point mixer: perfect
+    point wrapper: perfect
+    point office: perfect
+    source rework bin: 20%
+      reaches mixer: 80%
+    source gloves: 10%
+      reaches wrapper: 100%
+    """
+  results = """
+    office: negative
+    wrapper: negative
+    mixer: positive
+    """
+  with_model(model_text, () => {
+    write_file("results", results)
+    expect run_command("model results") == CommandResult { stdout: saved_report("settled") }
   })
 }

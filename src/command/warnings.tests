@@ -57,6 +57,33 @@ test "a poor test is named once, however many points use it" with scenarios {
   })
 }
 
+test "the warning about error rates follows the rounds, and the odds still use those rates"
+    with scenarios {
+  model_text = """
+    allergen: sesame
+    test strip: false positive 2%, false negative 10%
+    test old kit: false positive 95%, false negative 90%
+    round: Monday
+    point mixer: old kit
+    point scale: old kit
+    point wrapper: strip
+    source rework bin: 20%
+      reaches mixer: 80%
+      reaches wrapper: 40%
+    source gloves: 10%
+      reaches scale: 50%
+    """
+  results = """
+    mixer: positive in Monday
+    wrapper: negative in Monday
+    """
+  with_model(model_text, () => {
+    write_file("results", results)
+    expect run_command("model results --brief")
+      == CommandResult { stdout: saved_report("poor_test") }
+  })
+}
+
 // No list of banned words could stop these from coming to sound like an all-clear.
 test "the notes that could reassure a reader keep their wording" with scenarios {
   with_model(two_sources, () => {
