@@ -1,5 +1,5 @@
 // These tests read the tables back from the report's text, and compare them with the slow model's.
-import random
+import random { Rng }
 import ./model_file
 import ./plant { Case, Place, Plant, Spot, Suspect, Taken, chance_of, doubt }
 import ./ratio { Ratio }
@@ -301,48 +301,6 @@ fn check_report(plant: Plant, top: RowCount) -> Bool {
   true
 }
 
-fn check_random_report(seed: u64) {
-  var rng = random.new(seed)
-  plant = Plant.random(rng.next(), 1 + rng.below(6), 1 + rng.below(5))
-  _ = check_report(plant, 1 + rng.below(9))
-}
-
-test "the report on a random plant matches the slow model" (seed: u64) { check_random_report(seed) }
-
-// A quick run tries too few seeds to meet a tie, or a table that's longer than --top.
-test "so do the reports on the first 300" {
-  set_time_limit(120s)
-  for seed in 0..300 { check_random_report(u64(seed)) }
-}
-
-fn check_random_rounds(seed: u64) {
-  var rng = random.new(seed)
-  plant = Plant.random(rng.next(), 1 + rng.below(4), 1 + rng.below(5))
-  _ = check_report(plant.in_rounds(rng.next(), 1 + rng.below(5)), 1 + rng.below(9))
-}
-
-test "so does the report on a random plant with rounds" (seed: u64) { check_random_rounds(seed) }
-
-test "and the reports on the first 300 of those" {
-  set_time_limit(120s)
-  for seed in 0..300 { check_random_rounds(u64(seed)) }
-}
-
-fn check_random_days(seed: u64) {
-  var rng = random.new(seed)
-  plant = Plant.random(rng.next(), 1 + rng.below(3), 1 + rng.below(3))
-  _ = check_report(plant.swabbed_daily(rng.next(), 2 + rng.below(5)), 1 + rng.below(18))
-}
-
-test "so does the report on a random plant that's swabbed daily" (seed: u64) {
-  check_random_days(seed)
-}
-
-test "and the reports on the first 200 of those" {
-  set_time_limit(120s)
-  for seed in 0..200 { check_random_days(u64(seed)) }
-}
-
 fn positive_points(plant: Plant) -> List<Text> {
   swabbed_points(plant)
     .filter(point => plant.taken.any(swab => swab.place.point == point and swab.is_positive))
@@ -381,20 +339,62 @@ fn check_as_of(plant: Plant, last: Size, top: RowCount) {
     == Report { text: with_note(report_on(cut, top), note), is_impossible: not is_possible }
 }
 
-fn check_random_as_of(seed: u64) {
+// The kinds of report on a random plant, and how many seeds of each are always tried.
+table Drawing   | fixed_seeds: Int {
+  one_run       | 300
+  in_rounds     | 300
+  swabbed_daily | 200
+  as_of_a_round | 300
+}
+
+fn Drawing.check(self, seed: u64) {
   var rng = random.new(seed)
-  plant = Plant.random(rng.next(), 1 + rng.below(4), 1 + rng.below(5))
-    .in_rounds(rng.next(), 1 + rng.below(5))
-  check_as_of(plant, rng.below(plant.rounds), 1 + rng.below(9))
+  match self {
+    :one_run => {
+      plant = draw_plant(edit rng, most_sources: 6, most_points: 5)
+      _ = check_report(plant, 1 + rng.below(9))
+    }
+    :in_rounds => {
+      plant = draw_plant_in_rounds(edit rng)
+      _ = check_report(plant, 1 + rng.below(9))
+    }
+    :swabbed_daily => {
+      plant = draw_plant(edit rng, most_sources: 3, most_points: 3)
+      _ = check_report(plant.swabbed_daily(rng.next(), 2 + rng.below(5)), 1 + rng.below(18))
+    }
+    :as_of_a_round => {
+      plant = draw_plant_in_rounds(edit rng)
+      check_as_of(plant, rng.below(plant.rounds), 1 + rng.below(9))
+    }
+  }
+}
+
+fn draw_plant(edit rng: Rng, most_sources: Int, most_points: Int) -> Plant {
+  Plant.random(rng.next(), 1 + rng.below(most_sources), 1 + rng.below(most_points))
+}
+
+fn draw_plant_in_rounds(edit rng: Rng) -> Plant {
+  draw_plant(edit rng, most_sources: 4, most_points: 5).in_rounds(rng.next(), 1 + rng.below(5))
+}
+
+// Each kind has a test of its own, since the time for generated seeds is set for each test.
+test "a report with no rounds matches the slow model" (seed: u64) { Drawing.one_run.check(seed) }
+
+test "a report with rounds matches the slow model" (seed: u64) { Drawing.in_rounds.check(seed) }
+
+test "a report on daily swabs matches the slow model" (seed: u64) {
+  Drawing.swabbed_daily.check(seed)
 }
 
 test "a report as of a round is the slow model's for files cut there, with a note" (seed: u64) {
-  check_random_as_of(seed)
+  Drawing.as_of_a_round.check(seed)
 }
 
-test "and so are the first 300 of those" {
+// A quick run tries too few seeds to meet a tie, or a table that's longer than --top.
+test "each kind of report matches the slow model on its first few hundred plants" {
   set_time_limit(120s)
-  for seed in 0..300 { check_random_as_of(u64(seed)) }
+  drawing = each(Drawing.all)
+  for seed in 0..drawing.fixed_seeds { drawing.check(u64(seed)) }
 }
 
 // These seeds give plants with a swab at every point.
