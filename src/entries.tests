@@ -1,3 +1,4 @@
+import ./characters { digits_of_every_script }
 import ./model_file
 import ./swabs
 
@@ -43,17 +44,6 @@ fn check_ending(ending: Str, is_refused: Bool) {
       expect is_same and not is_refused
     }
   }
-}
-
-fn digits_of_every_script() -> List<Char> {
-  var found = List<Char>()
-  for range in (unicode.category_ranges("Nd") else panic("it's a category")).chunks(2) {
-    for code in range[0]..=range[1] {
-      found.push(Char.of(u32(code)) else panic("it's a character"))
-    }
-  }
-
-  found
 }
 
 test "no value loses a number in any script, and a space after the # makes that a comment" {

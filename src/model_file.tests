@@ -1,4 +1,4 @@
-import unicode
+import ./characters { invisible_characters }
 import ./typos
 
 const small_model = """
@@ -108,20 +108,6 @@ test "any kind of space in a name is a space" {
 
 test "a space can't hide the # that would turn a point's results into comments" {
   expect refusal_of_sixth_line("point \u{a0}#3: rapid strip").starts_with("6: a point's name can't")
-}
-
-// Every character that Unicode calls invisible, apart from the byte-order mark, which is a space
-// here, and the marks of direction, which are refused wherever they are.
-fn invisible_characters() -> List<Char> {
-  var found = List<Char>()
-  ranges = unicode.property_ranges("Default_Ignorable_Code_Point") else panic("it's a property")
-  for range in ranges.chunks(2) {
-    for code in range[0]..=range[1] {
-      found.push(Char.of(u32(code)) else panic("it's a character"))
-    }
-  }
-
-  found.filter(c => c != '\u{feff}' and not c.is_unsafe_to_print())
 }
 
 test "a name is taken as it looks, whatever invisible character it has and wherever" {
