@@ -7,7 +7,7 @@ test "a chance is a percentage, a decimal or a fraction" {
   expect chance("0.0000000000000000000000003").fraction() == "3/10000000000000000000000000"
 }
 
-test "anything else, or anything outside 0 to 1, is refused" {
+test "a chance that's in another form, or outside 0 to 1, is refused" {
   expect Chance.parse(each("20", "100.01%", "9/8", "-0.1", "+0.1", "0/0", "1/0")) is none
   expect Chance.parse(each("", ".", "%", "/", "0,5", "0.1.2", "1e-3", "1/2%", "5%%", "low")) is none
 }

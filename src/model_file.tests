@@ -193,7 +193,7 @@ test "a source with a bare 1 can't give its routes away by being commented out" 
     .starts_with(`8: the source "gloves" is commented out`)
 }
 
-test "nor can one that ends in a # and a number" {
+test "a source that ends in a # and a number can't give its routes away by being commented out" {
   expect refusal_of_sixth_line("point oven: rapid strip\n# source gloves: 10% #3\nreaches oven: 5%")
     .starts_with(`8: the source "gloves" is commented out`)
 }
@@ -294,7 +294,11 @@ test "in any five lines, a source is off in just the rounds that it says, and ne
   }
 }
 
-test "and so it is in longer models" (steps: List<Step>) { check_off_lines(steps.first_items(60)) }
+test "in a long model, a source is off in just the rounds that it says, and never twice" (
+  steps: List<Step>,
+) {
+  check_off_lines(steps.first_items(60))
+}
 
 test "a damaged model is read or refused, and never crashes" (position: u16, new_byte: u8?) {
   var damaged = copy small_model.bytes

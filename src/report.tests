@@ -398,7 +398,7 @@ test "each kind of report matches the slow model on its first few hundred plants
 }
 
 // These seeds give plants with a swab at every point.
-test "and the report on a dozen sources, whether or not its results are possible" {
+test "a report on a dozen sources matches the slow model, whether or not it's impossible" {
   set_time_limit(120s)
   (seed, is_possible) = each((4, true), (5, true), (3, false))
   plant = Plant.random(u64(seed), 12, 4)
@@ -435,7 +435,7 @@ test "the tables of a plant with many points are as long as --top allows" {
   expect check_report(plant, each(7, 39, 40, 41))
 }
 
-test "hundreds of repeats at a few points match the slow model too" {
+test "hundreds of repeats at a few points match the slow model" {
   spot = Spot { false_positive: Ratio(49, 100), false_negative: Ratio(48, 97) }
   suspect = Suspect { prior: Ratio(1, 3), reach: [Ratio(1, 2), Ratio(4, 5), Ratio(1, 9)] }
   plant = Plant {
@@ -450,7 +450,7 @@ test "hundreds of repeats at a few points match the slow model too" {
   expect check_report(plant, 3)
 }
 
-test "and a plant with many rounds has a row and a column for each, whatever --top is" {
+test "a plant with many rounds has a row and a column for each, whatever --top is" {
   set_time_limit(120s)
   spot = Spot { false_positive: Ratio(1, 10), false_negative: Ratio(1, 5) }
   suspect = Suspect { prior: Ratio(1, 3), reach: [Ratio(1, 2)], off: [3, 39] }

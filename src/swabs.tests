@@ -102,7 +102,7 @@ test "a line that begins with # and a number is refused, whatever else it has" (
     == [Swab { site: Site { point: 1 }, reading: :negative }]
 }
 
-test "after a result too, a # and a number is a comment only with a space between them" {
+test "after a result, a # and a number is a comment only with a space between them" {
   expect parse("#\noven: negative #2 of the day", two_points()) fails Mistake {
     line_number: some(2),
     ..,

@@ -40,7 +40,9 @@ test "as of Monday, the report has Monday's odds and Monday's next swab" with sc
   })
 }
 
-test "so do those as of Monday, whatever possible swabs Tuesday has" (drawn: World) with scenarios {
+test "the fractions as of Monday match the slow model, whatever possible swabs Tuesday has" (
+  drawn: World,
+) with scenarios {
   world = World { ..drawn, has_rounds: true }
   known = world.taken.filter(swab => swab.day is :monday)
   with_model(world.model_text(), () => {

@@ -4,7 +4,7 @@ import ../samples { one_source, two_sources }
 import ./running { refused, run_on, saved_report, with_model }
 
 // The thorough tests damage these files, so they have every part of the two formats.
-test "the same case gives the same report, however its files are written" with scenarios {
+test "a case gives the same report, however its files are written" with scenarios {
   pasted_model = """
     \u{feff}# Line 2, after the café's order
     allergen: sesame  # declared: none

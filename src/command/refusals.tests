@@ -46,7 +46,7 @@ test "a result that begins with a point's number is refused, and not skipped" wi
   })
 }
 
-test "comments and chances that only resemble those slips are accepted" with scenarios {
+test "comments and chances that only resemble a refused line are accepted" with scenarios {
   model_text = one_source.replace("  reaches mixer: 80%\n", "") + """
     point wrapper: strip
       # source of this figure: the audit
@@ -79,7 +79,7 @@ test "two numbered runs are refused, and not counted as one" with scenarios {
   })
 }
 
-test "so is a numbered test or allergen" with scenarios {
+test "a numbered test or allergen is refused, and not cut short" with scenarios {
   with_model(one_source.replace(": strip", ": strip #2"), () => {
     expect run_command("model") == cut_short("model:3")
 

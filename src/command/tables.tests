@@ -26,7 +26,7 @@ test "explanations past --top are added up in one row" with scenarios {
   })
 }
 
-test "that row says how many of them tie with the last one listed" with scenarios {
+test "the row for unlisted explanations says how many tie with the last one listed" with scenarios {
   model_text = """
     allergen: sesame
     test strip: false positive 1%, false negative 5%

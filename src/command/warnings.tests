@@ -10,7 +10,8 @@ test "a positive that's put down to a false alarm comes with a warning" with sce
   })
 }
 
-test "that warning isn't lost when a positive somewhere else has a source" with scenarios {
+test "the false-alarm warning isn't lost when a positive somewhere else has a source"
+    with scenarios {
   with_model(two_sources + "point finished bar: strip", () => {
     alone = "finished bar: positive\n".repeat(3)
     expect run_on(each(alone, alone + "mixer: positive")).stdout.contains("false alarm")
