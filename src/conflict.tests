@@ -18,15 +18,16 @@ test "two results that are each possible can conflict" {
   expect conflict.map(finding => finding.point.name) == ["mixer", "scale"]
 }
 
-fn is_impossible_at(world: World, names: [Text]) -> Bool {
-  world.joint(world.taken.filter(swab => names.has(world.label(swab)))).sum() == 0
+fn is_impossible_at(world: World, labels: [Text]) -> Bool {
+  world.joint(world.taken.filter(swab => labels.has(world.label(swab)))).sum() == 0
 }
 
 test "in the slow model, a conflict is impossible and needs each of its points" (world: World) {
   if world.joint(world.taken).sum() > 0 { return }
-  names = narrow(world.model().sources, world.findings()).map(finding => finding.point.name)
-  expect is_impossible_at(world, names)
-  for spared in names {
-    expect not is_impossible_at(world, names.filter(name => name != spared))
+  model = world.model()
+  labels = narrow(model.sources, world.findings()).map(finding => model.label(finding.site))
+  expect is_impossible_at(world, labels)
+  for spared in labels {
+    expect not is_impossible_at(world, labels.filter(label => label != spared))
   }
 }

@@ -1,4 +1,4 @@
-// How well the results at a point fit a combination of sources.
+// How well the results at a site fit a combination of sources.
 //
 // A likelihood here is a whole number: the chance of the results, times a denominator that's the
 // same for every combination. That cancels when combinations are compared, so it's never worked
@@ -8,8 +8,8 @@ import ./combination { Combination, SourceIndex, includes }
 import ./model { Model, Point, Route, Site, Test }
 import ./swabs { Reading, Swab, Tally }
 
-// A point as it is in one round, with its results there, and their likelihood if some source
-// reached it and if none did.
+// A site's results, and their likelihood if some source reached it and if none did. `point` is the
+// site's point as it is in that round.
 pub type Finding {
   pub readonly site: Site,
   pub readonly point: Point,

@@ -1,7 +1,7 @@
 // Which results moved the odds most.
 //
 // How far a result moves the odds depends on what was known before it, but the report mustn't
-// depend on the order of entry. So each point's results are weighed as if they had come first, and
+// depend on the order of entry. So each site's results are weighed as if they had come first, and
 // as if they had come last. Either alone would mislead: two results that prove the same thing both
 // change nothing when they come last, and one that only tells two suspects apart does little when
 // it's first.

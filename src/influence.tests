@@ -19,9 +19,9 @@ test "each point's moves match the slow model, and the furthest comes first" (wo
   prior = world.joint([])
   now = world.joint(world.taken)
   for at, one in ranked {
-    name = findings[one.finding].point.name
-    alone = world.joint(world.taken.filter(swab => world.label(swab) == name))
-    without = world.joint(world.taken.filter(swab => world.label(swab) != name))
+    label = world.model().label(findings[one.finding].site)
+    alone = world.joint(world.taken.filter(swab => world.label(swab) == label))
+    without = world.joint(world.taken.filter(swab => world.label(swab) != label))
     shown = [one.if_first.before, one.if_first.after, one.if_last.before, one.if_last.after]
     expect shown.map(share => share.fraction()) == [prior, alone, without, now].map(
       joint => fraction(weight_with(joint, one.source), joint.sum())

@@ -69,10 +69,10 @@ fn run(options: Options) -> u8 {
   }
 
   // It's made from the model and all of the results that were read, with the options as given.
-  claim before report.write(reported, every_point, last_round, asked) {
+  claim before report.write(reported, every_site, last_round, asked) {
     read_and_parse<Model> returned reported
       and (any evidence.gather(used, counted) returned gathered {
-        gathered == every_point
+        gathered == every_site
           and used == reported
           and if options.results is none {
             counted.is_empty()

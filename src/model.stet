@@ -69,15 +69,21 @@ pub spec fn Model.is_off(self, source: SourceIndex, round: Size) -> Bool {
 // The point as it is in that round. A source that's off loses its route, and nothing else.
 pub fn Model.point_at(self, site: Site) -> Point {
   spec declared = @points[site.point]
-  claim result.test == declared.test
+  claim result.name == declared.name and result.test == declared.test
   claim if @rounds.is_empty() { result == declared }
   claim result.routes == declared.routes.filter(route => not @is_off(route.source, site.round))
 
   point = @points[site.point]
   if @rounds.is_empty() { return point }
-  round = @rounds[site.round]
-  routes = point.routes.filter(route => not round.off.has(route.source))
-  Point { name: "{point.name} ({round.name})", test: point.test, routes }
+  off = @rounds[site.round].off
+  routes = point.routes.filter(route => not off.has(route.source))
+  Point { name: point.name, test: point.test, routes }
+}
+
+// What the report calls a site, such as "mixer (Monday)".
+pub fn Model.label(self, site: Site) -> Text {
+  point = @points[site.point]
+  if @rounds.is_empty() { point.name } else { "{point.name} ({@rounds[site.round].name})" }
 }
 
 // A name as it's compared: without its case, or any invisible characters that were pasted with it.

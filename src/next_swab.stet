@@ -33,15 +33,15 @@ fn Trial.chance_of_positive(self, present: Combination) -> F64 {
 
 // Lists the points where a swab in this round would tell something, best first. Those that tie stay
 // in the model's order.
-pub fn rank(sources: Sources, every_point: [Finding], found: Odds, round: Size) -> List<Candidate> {
-  proved require found.follows_from(sources, evidence.tested_only(every_point))
+pub fn rank(sources: Sources, every_site: [Finding], found: Odds, round: Size) -> List<Candidate> {
+  proved require found.follows_from(sources, evidence.tested_only(every_site))
 
-  claim every candidate in result { every_point[candidate.point].site.round == round }
+  claim every candidate in result { every_site[candidate.point].site.round == round }
 
-  findings = evidence.tested_only(every_point)
+  findings = evidence.tested_only(every_site)
   in_round =
-    List.filled_by(every_point.size, at => at).filter(at => every_point[at].site.round == round)
-  trials = in_round.map(at => Trial(every_point[at]))
+    List.filled_by(every_site.size, at => at).filter(at => every_site[at].site.round == round)
+  trials = in_round.map(at => Trial(every_site[at]))
   var positive = List.filled(trials.size, ExactSum.new())
   var noise = List.filled(trials.size, ExactSum.new())
   for present in 0..combination.count(sources.size) {
@@ -82,17 +82,12 @@ fn entropy(positive: F64) -> F64 {
 pub data Outcome { reading: Reading, chance: Chance, then: Odds }
 
 // Leaves out a reading that can't happen.
-pub fn outcomes(
-  sources: Sources,
-  every_point: [Finding],
-  found: Odds,
-  point: Int,
-) -> List<Outcome> {
-  proved require found.follows_from(sources, evidence.tested_only(every_point))
+pub fn outcomes(sources: Sources, every_site: [Finding], found: Odds, point: Int) -> List<Outcome> {
+  proved require found.follows_from(sources, evidence.tested_only(every_site))
 
-  findings = evidence.tested_only(every_point)
-  swabbed_at = findings.find_where(finding => finding.site == every_point[point].site)
-  trial = Trial(every_point[point])
+  findings = evidence.tested_only(every_site)
+  swabbed_at = findings.find_where(finding => finding.site == every_site[point].site)
+  trial = Trial(every_site[point])
   var if_positive = Sums(sources.size), if_negative = Sums(sources.size)
   for present in 0..combination.count(sources.size) {
     // One more swab can't make a combination possible again.

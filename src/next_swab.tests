@@ -20,9 +20,9 @@ const plant = """
 
 fn candidates(results: Str, model_text: Str = plant) -> List<Text> {
   parsed = model_file.parse(model_text)
-  every_point = evidence.gather(parsed, swabs.parse(results, parsed))
-  found = odds.weigh(parsed.sources, evidence.tested_only(every_point)) else panic("it's possible")
-  rank(parsed.sources, every_point, found, 0)
+  every_site = evidence.gather(parsed, swabs.parse(results, parsed))
+  found = odds.weigh(parsed.sources, evidence.tested_only(every_site)) else panic("it's possible")
+  rank(parsed.sources, every_site, found, 0)
     .map(one => "{parsed.points[one.point].name} {one.nanobits}")
 }
 
@@ -66,7 +66,7 @@ fn position_of(world: World, point: Index) -> Int {
 test "a swab's worth is the doubt that it's expected to remove in the slow model" (world: World) {
   sources = world.model().sources
   found = odds.weigh(sources, world.findings()) else return
-  ranked = rank(sources, world.every_point(), found, if world.has_rounds { 1 } else { 0 })
+  ranked = rank(sources, world.every_site(), found, if world.has_rounds { 1 } else { 0 })
   expect ranked.map(one => (-one.nanobits, one.point)).is_sorted()
 
   now = world.joint(world.taken)
@@ -95,7 +95,7 @@ test "the outcomes of a swab match the slow model" (world: World, point: Index) 
     }
   }
 
-  found = outcomes(sources, world.every_point(), so_far, position_of(world, point)).map(one => {
+  found = outcomes(sources, world.every_site(), so_far, position_of(world, point)).map(one => {
     (
       one.reading is :positive,
       one.chance.fraction(),

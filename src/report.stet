@@ -30,22 +30,22 @@ pub const caution = """
 
   """
 
-// `every_point` has a finding for each of the model's points, in each round. If `as_of` is the
+// `every_site` has a finding for each of the model's points, in each round. If `as_of` is the
 // position of a round, the later ones aren't weighed, unless only they make the results impossible.
-pub fn write(model: Model, every_point: [Finding], as_of: Size?, detail: Detail) -> Report {
-  spec is_cut = conflict.can_happen(model.sources, evidence.tested_only(every_point))
+pub fn write(model: Model, every_site: [Finding], as_of: Size?, detail: Detail) -> Report {
+  spec is_cut = conflict.can_happen(model.sources, evidence.tested_only(every_site))
     or not conflict.can_happen(
       model.sources,
-      evidence.tested_only(evidence.as_of(every_point, as_of)),
+      evidence.tested_only(evidence.as_of(every_site, as_of)),
     )
   spec cut_after = if is_cut { as_of } else { none }
-  spec weighable = evidence.as_of(every_point, cut_after)
+  spec weighable = evidence.as_of(every_site, cut_after)
   spec swabbed = evidence.tested_only(weighable)
   claim result.text.ends_with(caution)
 
   // Every swab has a say in whether the results are possible, whatever the options are.
   claim result.is_impossible == every present in 0..(1 << model.sources.size) {
-    odds.weight_of(model.sources, evidence.tested_only(every_point), present) == 0
+    odds.weight_of(model.sources, evidence.tested_only(every_site), present) == 0
   }
 
   claim if result.is_impossible { analysis never called }
@@ -60,12 +60,12 @@ pub fn write(model: Model, every_point: [Finding], as_of: Size?, detail: Detail)
   }
 
   // The note under the summary is drawn from every round.
-  claim cut_after is none or any later_positives(used, points, last) returned _ {
-    used == model and points == every_point and as_of == last
+  claim cut_after is none or any later_positives(used, sites, last) returned _ {
+    used == model and sites == every_site and as_of == last
   }
 
   // Nothing else is cut on its way to a table.
-  claim any positive_section(tested) returned _ { tested == swabbed }
+  claim any positive_section(used, tested) returned _ { used == model and tested == swabbed }
   claim any round_section(used, tested) returned _ {
     used == model.as_of(cut_after) and tested == swabbed
   }
@@ -78,30 +78,27 @@ pub fn write(model: Model, every_point: [Finding], as_of: Size?, detail: Detail)
 
   claim before influence_section(_, tested, _, top) { tested == swabbed and top == detail.top }
 
-  claim before next_swab_section(_, points, _, top) { points == weighable and top == detail.top }
+  claim before next_swab_section(_, sites, _, top) { sites == weighable and top == detail.top }
 
-  is_possible = conflict.is_possible(model.sources, evidence.tested_only(every_point))
+  is_possible = conflict.is_possible(model.sources, evidence.tested_only(every_site))
   is_disproved_later = not is_possible
-    and conflict.is_possible(
-      model.sources,
-      evidence.tested_only(evidence.as_of(every_point, as_of)),
-    )
+    and conflict.is_possible(model.sources, evidence.tested_only(evidence.as_of(every_site, as_of)))
   last_shown = if is_disproved_later { none } else { as_of }
   model_then = model.as_of(last_shown)
-  points_then = evidence.as_of(every_point, last_shown)
-  findings = evidence.tested_only(points_then)
+  sites_then = evidence.as_of(every_site, last_shown)
+  findings = evidence.tested_only(sites_then)
   body = if is_possible {
     found = odds.weigh(model.sources, findings)
       else panic("some of a possible set of results are possible")
-    analysis(model_then, points_then, found, detail)
+    analysis(model_then, sites_then, found, detail)
   } else {
     impossibility(model, findings)
   }
 
   Report {
     text: summary(model, findings)
-      + later_note(model, every_point, as_of, is_disproved_later)
-      + positive_section(findings)
+      + later_note(model, every_site, as_of, is_disproved_later)
+      + positive_section(model, findings)
       + round_section(model_then, findings)
       + test_warning(model)
       + body
@@ -141,22 +138,17 @@ fn summary(model: Model, findings: [Finding]) -> Text {
 }
 
 // Says what became of the swabs after the round that was asked for.
-fn later_note(
-  model: Model,
-  every_point: [Finding],
-  as_of: Size?,
-  is_disproved_later: Bool,
-) -> Text {
+fn later_note(model: Model, every_site: [Finding], as_of: Size?, is_disproved_later: Bool) -> Text {
   last = as_of else return ""
   opening = "As of {model.rounds[last].name}"
   if is_disproved_later {
     return "{opening}: not ranked, since later swabs make the results impossible\n"
   }
 
-  later = total_of(every_point.filter(finding => finding.site.round > last))
+  later = total_of(every_site.filter(finding => finding.site.round > last))
   count = (later.positives + later.negatives).with_noun("later swab", "later swabs")
   var text = "{opening}: {count} not weighed\n"
-  names = later_positives(model, every_point, last)
+  names = later_positives(model, every_site, last)
   if not names.is_empty() {
     text += "Positive only in later rounds: {names.join(", ")}\n"
   }
@@ -165,14 +157,13 @@ fn later_note(
 }
 
 // The tables stop at `last`, but no point that read positive may go unnamed.
-fn later_positives(model: Model, every_point: [Finding], last: Size) -> List<Text> {
+fn later_positives(model: Model, every_site: [Finding], last: Size) -> List<Text> {
   claim every at, point in model.points {
-    spec positives = every_point.filter(one => one.site.point == at and one.tally.positives > 0)
+    spec positives = every_site.filter(one => one.site.point == at and one.tally.positives > 0)
     positives.is_empty() or positives.any(one => one.site.round <= last) or result.has(point.name)
   }
 
-  positives =
-    every_point.filter(finding => finding.tally.positives > 0).map(finding => finding.site)
+  positives = every_site.filter(finding => finding.tally.positives > 0).map(finding => finding.site)
   var names = List<Text>()
   for at, point in model.points {
     is_listed = positives.any(site => site.point == at and site.round <= last)
@@ -190,14 +181,14 @@ fn total_of(findings: [Finding]) -> Tally {
 }
 
 // Has every swabbed round of a point that read positive in any.
-fn positive_section(findings: [Finding]) -> Text {
+fn positive_section(model: Model, findings: [Finding]) -> Text {
   claim every finding in findings {
     (every other in findings {
       other.site.point != finding.site.point or other.tally.positives == 0
     })
       or any columns(cells, _) returned laid_out {
         result.ends_with(laid_out)
-          and any row in cells { row.size == 2 and row[0] == finding.point.name }
+          and any row in cells { row.size == 2 and row[0] == model.label(finding.site) }
       }
   }
 
@@ -205,7 +196,7 @@ fn positive_section(findings: [Finding]) -> Text {
   if positives.is_empty() { return "" }
   points = Set.of(positives.map(finding => finding.site.point))
   heading("POSITIVE SWABS")
-    + results_table(findings.filter(finding => points.has(finding.site.point)))
+    + results_table(model, findings.filter(finding => points.has(finding.site.point)))
 }
 
 fn round_section(model: Model, findings: [Finding]) -> Text {
@@ -256,7 +247,7 @@ fn impossibility(model: Model, findings: [Finding]) -> Text {
       This much is already impossible:
       """)
     + "\n"
-    + results_table(conflict.narrow(model.sources, findings))
+    + results_table(model, conflict.narrow(model.sources, findings))
     + "\n"
     + paragraph("""
       Look for a source or a route that isn't listed, a chance of 0% or 100% that's too sure,
@@ -264,10 +255,10 @@ fn impossibility(model: Model, findings: [Finding]) -> Text {
       """)
 }
 
-fn analysis(model: Model, every_point: [Finding], found: Odds, detail: Detail) -> Text {
-  proved require found.follows_from(model.sources, evidence.tested_only(every_point))
+fn analysis(model: Model, every_site: [Finding], found: Odds, detail: Detail) -> Text {
+  proved require found.follows_from(model.sources, evidence.tested_only(every_site))
 
-  findings = evidence.tested_only(every_point)
+  findings = evidence.tested_only(every_site)
   ranking = explanations.rank(model.sources, findings, found, detail.top)
   var text = source_section(model, stages.earlier(model, findings), found)
     + explanation_section(model, findings, ranking)
@@ -275,7 +266,7 @@ fn analysis(model: Model, every_point: [Finding], found: Odds, detail: Detail) -
     text += influence_section(model, findings, found, detail.top)
   }
 
-  text += next_swab_section(model, every_point, found, detail.top)
+  text += next_swab_section(model, every_site, found, detail.top)
   if detail.has_fractions { text += fraction_section(model, found, ranking) }
   text
 }
@@ -350,12 +341,12 @@ fn explanation_section(model: Model, findings: [Finding], ranking: Ranking) -> T
     + paragraph("The chance that exactly these sources are present, and no others.")
     + "\n"
     + columns(rows, [:right, :right, :left])
-    + unlisted_source_warning(findings, ranking)
+    + unlisted_source_warning(model, findings, ranking)
 }
 
 // The model can only put a positive that it can't explain down to a false alarm, which would be a
 // dangerous thing to leave unsaid.
-fn unlisted_source_warning(findings: [Finding], ranking: Ranking) -> Text {
+fn unlisted_source_warning(model: Model, findings: [Finding], ranking: Ranking) -> Text {
   unexplained = findings.filter(finding => finding.is_unexplained_by(ranking.best[0].present))
   if unexplained.is_empty() { return "" }
   "\n"
@@ -364,11 +355,12 @@ fn unlisted_source_warning(findings: [Finding], ranking: Ranking) -> Text {
       route that isn't listed could also have caused them, and hasn't been weighed.
       """)
     + "\n"
-    + results_table(unexplained)
+    + results_table(model, unexplained)
 }
 
-fn results_table(findings: [Finding]) -> Text {
-  rows: List<List<Text>> = findings.map(finding => [finding.point.name, finding.tally.describe()])
+fn results_table(model: Model, findings: [Finding]) -> Text {
+  rows: List<List<Text>> =
+    findings.map(finding => [model.label(finding.site), finding.tally.describe()])
   columns(rows, [])
 }
 
@@ -383,7 +375,7 @@ fn influence_section(model: Model, findings: [Finding], found: Odds, top: RowCou
   var rows: List<List<Text>> = [["Point", "Results", "Source", "If first", "If last"]]
   for one in influence.rank(model.sources, findings, found).first_items(top) {
     finding = findings[one.finding]
-    var row: List<Text> = [finding.point.name, finding.tally.describe()]
+    var row: List<Text> = [model.label(finding.site), finding.tally.describe()]
     if one.furthest.yes.is_zero() {
       row.push("(none moved)")
     } else {
@@ -404,8 +396,8 @@ fn influence_section(model: Model, findings: [Finding], found: Odds, top: RowCou
 
 fn arrow(move: Move) -> Text { "{move.before.percent()} -> {move.after.percent()}" }
 
-fn next_swab_section(model: Model, every_point: [Finding], found: Odds, top: RowCount) -> Text {
-  proved require found.follows_from(model.sources, evidence.tested_only(every_point))
+fn next_swab_section(model: Model, every_site: [Finding], found: Odds, top: RowCount) -> Text {
+  proved require found.follows_from(model.sources, evidence.tested_only(every_site))
 
   claim before next_swab.rank(_, _, _, round) { round == max(model.rounds.size - 1, 0) }
   claim any next_swab.rank returned ranked {
@@ -414,12 +406,12 @@ fn next_swab_section(model: Model, every_point: [Finding], found: Odds, top: Row
     }
   }
 
-  candidates = next_swab.rank(model.sources, every_point, found, model.round_count() - 1)
+  candidates = next_swab.rank(model.sources, every_site, found, model.round_count() - 1)
   best = candidates.first() else return heading("NEXT SWAB: no recommendation")
     + paragraph("No swab at a listed point is expected to move the odds measurably.")
 
   var outcome_rows: List<List<Text>> = [["If it reads", "Chance", "Source moved most"]]
-  for outcome in next_swab.outcomes(model.sources, every_point, found, best.point) {
+  for outcome in next_swab.outcomes(model.sources, every_site, found, best.point) {
     outcome_rows.push([
       outcome.reading.name,
       outcome.chance.percent(),
@@ -429,17 +421,16 @@ fn next_swab_section(model: Model, every_point: [Finding], found: Odds, top: Row
 
   var point_rows: List<List<Text>> = [["Bits", "Point", "Test", "So far"]]
   for candidate in candidates.first_items(top) {
-    finding = every_point[candidate.point]
-    point = finding.point
+    finding = every_site[candidate.point]
     point_rows.push([
       bits(candidate.nanobits),
-      point.name,
-      point.test.name,
+      model.label(finding.site),
+      finding.point.test.name,
       finding.tally.describe(),
     ])
   }
 
-  heading("NEXT SWAB: {every_point[best.point].point.name}")
+  heading("NEXT SWAB: {model.label(every_site[best.point].site)}")
     + columns(outcome_rows, [:left, :right, :left])
     + "\n"
     + paragraph("""

@@ -69,9 +69,9 @@ pub fn World.label(self, swab: Taken) -> Text {
 // The world as the program reads it.
 pub fn World.model(self) -> Model { model_file.parse(@model_text()) }
 
-pub fn World.findings(self) -> List<Finding> { evidence.tested_only(@every_point()) }
+pub fn World.findings(self) -> List<Finding> { evidence.tested_only(@every_site()) }
 
-pub fn World.every_point(self) -> List<Finding> {
+pub fn World.every_site(self) -> List<Finding> {
   model = @model()
   evidence.gather(model, swabs.parse(@results_text(@taken), model))
 }

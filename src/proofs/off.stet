@@ -17,14 +17,14 @@ pub proof fn always_off_keeps_its_prior(
     model.is_off(source, swab.site.round) or (as_of is some(last) and swab.site.round > last)
   }
 
-  claim if evidence.gather(model, results) returns every_point {
-    if found.follows_from(model.sources, evidence.tested_only(evidence.as_of(every_point, as_of))) {
+  claim if evidence.gather(model, results) returns every_site {
+    if found.follows_from(model.sources, evidence.tested_only(evidence.as_of(every_site, as_of))) {
       found.of_source[source].equals(model.sources[source].prior)
     }
   }
 
-  if evidence.gather(model, results) returns every_point {
-    spec findings = evidence.tested_only(evidence.as_of(every_point, as_of))
+  if evidence.gather(model, results) returns every_site {
+    spec findings = evidence.tested_only(evidence.as_of(every_site, as_of))
     prove every finding in findings { model.is_off(source, finding.site.round) }
     unrouted_keeps_its_prior(model.sources, findings, source)
   }

@@ -1,9 +1,9 @@
 // Points that nobody swabbed are left out of the sums. That's proved here to change no odds.
 part of odds
 
-pub proof fn untested_points_change_no_odds(sources: Sources, every_point: [Finding]) {
-  spec tested = evidence.tested_only(every_point)
-  claim match (weigh(sources, every_point), weigh(sources, tested)) {
+pub proof fn untested_points_change_no_odds(sources: Sources, every_site: [Finding]) {
+  spec tested = evidence.tested_only(every_site)
+  claim match (weigh(sources, every_site), weigh(sources, tested)) {
     (none, none) => true
     (some(full), some(short)) => every source in 0..sources.size {
       full.of_source[source].equals(short.of_source[source])
@@ -13,33 +13,33 @@ pub proof fn untested_points_change_no_odds(sources: Sources, every_point: [Find
 
   spec all = 1 << sources.size
   prove every present in 0..all {
-    weight_of(sources, every_point, present)
-      == untested_ways(every_point) * weight_of(sources, swabbed(every_point), present)
+    weight_of(sources, every_site, present)
+      == untested_ways(every_site) * weight_of(sources, swabbed(every_site), present)
   } by {
-    untested_scales_weight(sources, every_point, present)
+    untested_scales_weight(sources, every_site, present)
   }
 
-  untested_scales_total(sources, every_point, all)
+  untested_scales_total(sources, every_site, all)
   prove every source in 0..sources.size {
-    source_weight(sources, every_point, all, source)
-      == untested_ways(every_point) * source_weight(sources, swabbed(every_point), all, source)
+    source_weight(sources, every_site, all, source)
+      == untested_ways(every_site) * source_weight(sources, swabbed(every_site), all, source)
   } by {
-    untested_scales_source(sources, every_point, all, source)
+    untested_scales_source(sources, every_site, all, source)
   }
 }
 
 pub proof fn untested_points_change_no_explanation(
   sources: Sources,
-  every_point: [Finding],
+  every_site: [Finding],
   present: Combination,
 ) {
-  spec tested = evidence.tested_only(every_point)
+  spec tested = evidence.tested_only(every_site)
   spec all = 1 << sources.size
-  claim weight_of(sources, every_point, present) * total_weight(sources, tested, all)
-    == weight_of(sources, tested, present) * total_weight(sources, every_point, all)
+  claim weight_of(sources, every_site, present) * total_weight(sources, tested, all)
+    == weight_of(sources, tested, present) * total_weight(sources, every_site, all)
 
-  untested_scales_weight(sources, every_point, present)
-  untested_scales_total(sources, every_point, all)
+  untested_scales_weight(sources, every_site, present)
+  untested_scales_total(sources, every_site, all)
 }
 
 spec fn swabbed(findings: [Finding]) -> [Finding] {
