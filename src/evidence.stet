@@ -237,6 +237,12 @@ pub fn tested_only(findings: [Finding]) -> List<Finding> {
   findings.filter(finding => not finding.tally.is_untested())
 }
 
+pub fn in_round(findings: [Finding], round: Size) -> List<Finding> {
+  claim result == findings.filter(finding => finding.site.round == round)
+
+  findings.filter(finding => finding.site.round == round)
+}
+
 // The findings of this round and the earlier ones. If there's none, they're all kept.
 pub fn as_of(findings: [Finding], round: Size?) -> List<Finding> {
   claim if round is some(last) {

@@ -15,51 +15,53 @@ import ./swabs { Reading }
 // Information is rounded to billionths of a bit, so that noise in the floats can't pass for some.
 pub const nanobits_per_bit = 1_000_000_000
 
-// `point` is a position in the findings given to `rank`.
-pub data Candidate { point: Int, nanobits: Int }
+// A site that could be swabbed next, with its results so far, and what the swab would be worth.
+pub data Candidate { finding: Finding, nanobits: Int }
 
-// The findings at a point after one more swab, for each way that it could read.
+// The findings at a site after one more swab, for each way that it could read.
 type Trial { if_positive: Finding, if_negative: Finding }
 
 fn Trial.new(finding: Finding) -> Trial {
   Trial { if_positive: finding.after(:positive), if_negative: finding.after(:negative) }
 }
 
-// A point's earlier results count here, since they hint at whether it was reached.
+// A site's earlier results count here, since they hint at whether it was reached.
 fn Trial.chance_of_positive(self, present: Combination) -> F64 {
   positive = @if_positive.likelihood(present)
   ratio(positive, positive.add(@if_negative.likelihood(present)))
 }
 
-// Lists the points where a swab in this round would tell something, best first. Those that tie stay
-// in the model's order.
-pub fn rank(sources: Sources, every_site: [Finding], found: Odds, round: Size) -> List<Candidate> {
-  proved require found.follows_from(sources, evidence.tested_only(every_site))
+// Lists those of the `choices` where a swab would tell something, best first. Those that tie stay
+// in order. `swabbed` has the findings that the odds came from.
+pub fn rank(
+  sources: Sources,
+  swabbed: [Finding],
+  found: Odds,
+  choices: [Finding],
+) -> List<Candidate> {
+  proved require found.follows_from(sources, swabbed)
 
-  claim every candidate in result { every_site[candidate.point].site.round == round }
+  claim every candidate in result { choices.has(candidate.finding) }
 
-  findings = evidence.tested_only(every_site)
-  in_round =
-    List.filled_by(every_site.size, at => at).filter(at => every_site[at].site.round == round)
-  trials = in_round.map(at => Trial(every_site[at]))
+  trials = choices.map(finding => Trial(finding))
   var positive = List.filled(trials.size, ExactSum.new())
   var noise = List.filled(trials.size, ExactSum.new())
   for present in 0..combination.count(sources.size) {
-    weight = found.weight(sources, findings, present)
+    weight = found.weight(sources, swabbed, present)
     if weight.is_zero() { continue }
     share = ratio(weight, found.total)
-    for point, trial in trials {
+    for at, trial in trials {
       if_known = trial.chance_of_positive(present)
-      positive[point].add_product(share, if_known)
-      noise[point].add_product(share, entropy(if_known))
+      positive[at].add_product(share, if_known)
+      noise[at].add_product(share, entropy(if_known))
     }
   }
 
   List
-    .filled_by(trials.size, point => {
-      bits = entropy(positive[point].value()) - noise[point].value()
+    .filled_by(trials.size, at => {
+      bits = entropy(positive[at].value()) - noise[at].value()
       nanobits = (bits * F64(nanobits_per_bit)).round().to_int() else panic("it's at most one bit")
-      Candidate { point: in_round[point], nanobits }
+      Candidate { finding: choices[at], nanobits }
     })
     .filter(candidate => candidate.nanobits > 0)
     .sorted_by(candidate => -candidate.nanobits)
@@ -81,20 +83,25 @@ fn entropy(positive: F64) -> F64 {
 // One way that a swab could read, with its exact chance and the odds that it would lead to.
 pub data Outcome { reading: Reading, chance: Chance, then: Odds }
 
-// Leaves out a reading that can't happen.
-pub fn outcomes(sources: Sources, every_site: [Finding], found: Odds, point: Int) -> List<Outcome> {
-  proved require found.follows_from(sources, evidence.tested_only(every_site))
+// The ways that one more swab at the site of `chosen` could read. It leaves out a reading that
+// can't happen.
+pub fn outcomes(
+  sources: Sources,
+  swabbed: [Finding],
+  found: Odds,
+  chosen: Finding,
+) -> List<Outcome> {
+  proved require found.follows_from(sources, swabbed)
 
-  findings = evidence.tested_only(every_site)
-  swabbed_at = findings.find_where(finding => finding.site == every_site[point].site)
-  trial = Trial(every_site[point])
+  swabbed_at = swabbed.find_where(finding => finding.site == chosen.site)
+  trial = Trial(chosen)
   var if_positive = Sums(sources.size), if_negative = Sums(sources.size)
   for present in 0..combination.count(sources.size) {
     // One more swab can't make a combination possible again.
-    var others = found.weight(sources, findings, present)
+    var others = found.weight(sources, swabbed, present)
     if others.is_zero() { continue }
     if swabbed_at is some(at) {
-      others = odds.weight_without_one(sources, findings, at, present, others)
+      others = odds.weight_without_one(sources, swabbed, at, present, others)
     }
 
     if_positive.add(present, others.mul(trial.if_positive.likelihood(present)))

@@ -1,3 +1,4 @@
+import ./model { Site }
 import ./model_file
 import ./small_world { Index, Taken, World, fraction }
 
@@ -21,9 +22,10 @@ const plant = """
 fn candidates(results: Str, model_text: Str = plant) -> List<Text> {
   parsed = model_file.parse(model_text)
   every_site = evidence.gather(parsed, swabs.parse(results, parsed))
-  found = odds.weigh(parsed.sources, evidence.tested_only(every_site)) else panic("it's possible")
-  rank(parsed.sources, every_site, found, 0)
-    .map(one => "{parsed.points[one.point].name} {one.nanobits}")
+  swabbed = evidence.tested_only(every_site)
+  found = odds.weigh(parsed.sources, swabbed) else panic("it's possible")
+  rank(parsed.sources, swabbed, found, every_site)
+    .map(one => "{one.finding.point.name} {one.nanobits}")
 }
 
 test "a coin toss is worth a bit, ties keep their order, and noise alone is worth nothing" {
@@ -59,15 +61,16 @@ fn with_one_more(world: World, point: Index, is_positive: Bool) -> List<Taken> {
   taken
 }
 
-fn position_of(world: World, point: Index) -> Int {
-  if world.has_rounds { 2 * point + 1 } else { point }
+// A finding for each point, in that round.
+fn last_round(world: World) -> List<Finding> {
+  evidence.in_round(world.every_site(), if world.has_rounds { 1 } else { 0 })
 }
 
 test "a swab's worth is the doubt that it's expected to remove in the slow model" (world: World) {
   sources = world.model().sources
   found = odds.weigh(sources, world.findings()) else return
-  ranked = rank(sources, world.every_site(), found, if world.has_rounds { 1 } else { 0 })
-  expect ranked.map(one => (-one.nanobits, one.point)).is_sorted()
+  ranked = rank(sources, world.findings(), found, last_round(world))
+  expect ranked.map(one => (-one.nanobits, one.finding.site.point)).is_sorted()
 
   now = world.joint(world.taken)
   for point in 0..3 {
@@ -77,7 +80,8 @@ test "a swab's worth is the doubt that it's expected to remove in the slow model
       removed -= F64(then.sum()) / F64(4 * now.sum()) * doubt(then)
     }
 
-    nanobits = ranked.first_where(one => one.point == position_of(world, point))?.nanobits else 0
+    site = Site { point, round: if world.has_rounds { 1 } else { 0 } }
+    nanobits = ranked.first_where(one => one.finding.site == site)?.nanobits else 0
     expect (F64(nanobits) - removed * 1e9).abs() < 0.501
   }
 }
@@ -95,7 +99,7 @@ test "the outcomes of a swab match the slow model" (world: World, point: Index) 
     }
   }
 
-  found = outcomes(sources, world.every_site(), so_far, position_of(world, point)).map(one => {
+  found = outcomes(sources, world.findings(), so_far, last_round(world)[point]).map(one => {
     (
       one.reading is :positive,
       one.chance.fraction(),

@@ -55,8 +55,8 @@ pub fn write(model: Model, every_site: [Finding], as_of: Size?, detail: Detail) 
     shown.sources == model.sources and now.follows_from(model.sources, swabbed)
   }
 
-  claim before next_swab.rank(_, _, _, round) {
-    round == (as_of else max(model.rounds.size - 1, 0))
+  claim before next_swab.rank(_, _, _, choices) {
+    choices == evidence.in_round(weighable, as_of else max(model.rounds.size - 1, 0))
   }
 
   // The note under the summary is drawn from every round.
@@ -78,7 +78,7 @@ pub fn write(model: Model, every_site: [Finding], as_of: Size?, detail: Detail) 
 
   claim before influence_section(_, tested, _, top) { tested == swabbed and top == detail.top }
 
-  claim before next_swab_section(_, sites, _, top) { sites == weighable and top == detail.top }
+  claim before next_swab_section(_, tested, _, _, top) { tested == swabbed and top == detail.top }
 
   is_possible = conflict.is_possible(model.sources, evidence.tested_only(every_site))
   is_disproved_later = not is_possible
@@ -266,7 +266,8 @@ fn analysis(model: Model, every_site: [Finding], found: Odds, detail: Detail) ->
     text += influence_section(model, findings, found, detail.top)
   }
 
-  text += next_swab_section(model, every_site, found, detail.top)
+  choices = evidence.in_round(every_site, model.round_count() - 1)
+  text += next_swab_section(model, findings, found, choices, detail.top)
   if detail.has_fractions { text += fraction_section(model, found, ranking) }
   text
 }
@@ -396,22 +397,27 @@ fn influence_section(model: Model, findings: [Finding], found: Odds, top: RowCou
 
 fn arrow(move: Move) -> Text { "{move.before.percent()} -> {move.after.percent()}" }
 
-fn next_swab_section(model: Model, every_site: [Finding], found: Odds, top: RowCount) -> Text {
-  proved require found.follows_from(model.sources, evidence.tested_only(every_site))
+fn next_swab_section(
+  model: Model,
+  findings: [Finding],
+  found: Odds,
+  choices: [Finding],
+  top: RowCount,
+) -> Text {
+  proved require found.follows_from(model.sources, findings)
 
-  claim before next_swab.rank(_, _, _, round) { round == max(model.rounds.size - 1, 0) }
   claim any next_swab.rank returned ranked {
     ranked.is_empty() or any columns(cells, _) returned laid_out {
       result.ends_with(laid_out) and cells.size == 1 + min(top, ranked.size)
     }
   }
 
-  candidates = next_swab.rank(model.sources, every_site, found, model.round_count() - 1)
+  candidates = next_swab.rank(model.sources, findings, found, choices)
   best = candidates.first() else return heading("NEXT SWAB: no recommendation")
     + paragraph("No swab at a listed point is expected to move the odds measurably.")
 
   var outcome_rows: List<List<Text>> = [["If it reads", "Chance", "Source moved most"]]
-  for outcome in next_swab.outcomes(model.sources, every_site, found, best.point) {
+  for outcome in next_swab.outcomes(model.sources, findings, found, best.finding) {
     outcome_rows.push([
       outcome.reading.name,
       outcome.chance.percent(),
@@ -419,10 +425,10 @@ fn next_swab_section(model: Model, every_site: [Finding], found: Odds, top: RowC
     ])
   }
 
-  var point_rows: List<List<Text>> = [["Bits", "Point", "Test", "So far"]]
+  var site_rows: List<List<Text>> = [["Bits", "Point", "Test", "So far"]]
   for candidate in candidates.first_items(top) {
-    finding = every_site[candidate.point]
-    point_rows.push([
+    finding = candidate.finding
+    site_rows.push([
       bits(candidate.nanobits),
       model.label(finding.site),
       finding.point.test.name,
@@ -430,7 +436,7 @@ fn next_swab_section(model: Model, every_site: [Finding], found: Odds, top: RowC
     ])
   }
 
-  heading("NEXT SWAB: {model.label(every_site[best.point].site)}")
+  heading("NEXT SWAB: {model.label(best.finding.site)}")
     + columns(outcome_rows, [:left, :right, :left])
     + "\n"
     + paragraph("""
@@ -438,7 +444,7 @@ fn next_swab_section(model: Model, every_site: [Finding], found: Odds, top: RowC
       most that a swab can give, settles a fifty-fifty question.
       """)
     + "\n"
-    + columns(point_rows, [:right])
+    + columns(site_rows, [:right])
 }
 
 fn largest_move(model: Model, found: Odds, outcome: Outcome) -> Text {
