@@ -237,6 +237,14 @@ pub fn tested_only(findings: [Finding]) -> List<Finding> {
   findings.filter(finding => not finding.tally.is_untested())
 }
 
+// The results of all of these sites together.
+pub fn total(findings: [Finding]) -> Tally {
+  Tally {
+    positives: findings.sum(finding => finding.tally.positives),
+    negatives: findings.sum(finding => finding.tally.negatives),
+  }
+}
+
 pub fn in_round(findings: [Finding], round: Size) -> List<Finding> {
   claim result == findings.filter(finding => finding.site.round == round)
 

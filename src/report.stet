@@ -12,6 +12,7 @@ import ./layout { columns, heading, paragraph }
 import ./model { Model, Sources }
 import ./next_swab { Outcome, nanobits_per_bit }
 import ./odds { Odds }
+import ./scope { Investigation, Later, Scope }
 import ./stages { Stage }
 import ./swabs { Swab, Tally }
 
@@ -30,17 +31,11 @@ pub const caution = """
 
   """
 
-// `every_site` has a finding for each of the model's points, in each round. If `as_of` is the
-// position of a round, the later ones aren't weighed, unless only they make the results impossible.
+// `every_site` has a finding for each of the model's points in each round, and `as_of` is the
+// position of the round that --as-of names.
 pub fn write(model: Model, every_site: [Finding], as_of: Size?, detail: Detail) -> Report {
-  spec is_cut = conflict.can_happen(model.sources, evidence.tested_only(every_site))
-    or not conflict.can_happen(
-      model.sources,
-      evidence.tested_only(evidence.as_of(every_site, as_of)),
-    )
-  spec cut_after = if is_cut { as_of } else { none }
-  spec weighable = evidence.as_of(every_site, cut_after)
-  spec swabbed = evidence.tested_only(weighable)
+  spec chosen = scope.choose(model, every_site, as_of)
+  spec shown = chosen.shown
   claim result.text.ends_with(caution)
 
   // Every swab has a say in whether the results are possible, whatever the options are.
@@ -50,61 +45,67 @@ pub fn write(model: Model, every_site: [Finding], as_of: Size?, detail: Detail) 
 
   claim if result.is_impossible { analysis never called }
 
-  // Each source's Now comes from the rounds that are weighed, and the next swab is in the last.
-  claim result.is_impossible or any source_section(shown, _, now) returned _ {
-    shown.sources == model.sources and now.follows_from(model.sources, swabbed)
+  // Each source's Now comes from the rounds that are shown, and the next swab is in the last.
+  claim result.is_impossible or any source_section(used, _, now) returned _ {
+    used.sources == model.sources and now.follows_from(model.sources, shown.swabbed)
   }
 
-  claim before next_swab.rank(_, _, _, choices) {
-    choices == evidence.in_round(weighable, as_of else max(model.rounds.size - 1, 0))
+  claim before next_swab.rank(_, _, _, choices) { choices == shown.last_round }
+
+  // Nothing else is cut on its way to the text.
+  claim any later_note(later) returned _ { later == chosen.later }
+  claim any positive_section(used, tested) returned _ {
+    used == shown.model and tested == shown.swabbed
   }
 
-  // The note under the summary is drawn from every round.
-  claim cut_after is none or any later_positives(used, sites, last) returned _ {
-    used == model and sites == every_site and as_of == last
-  }
-
-  // Nothing else is cut on its way to a table.
-  claim any positive_section(used, tested) returned _ { used == model and tested == swabbed }
   claim any round_section(used, tested) returned _ {
-    used == model.as_of(cut_after) and tested == swabbed
+    used == shown.model and tested == shown.swabbed
   }
 
   claim before source_section(_, columns_given, _) {
     any stages.earlier(used, tested) returned made {
-      made == columns_given and used == model.as_of(cut_after) and tested == swabbed
+      made == columns_given and used == shown.model and tested == shown.swabbed
     }
   }
 
-  claim before influence_section(_, tested, _, top) { tested == swabbed and top == detail.top }
+  claim before influence_section(_, tested, _, top) {
+    tested == shown.swabbed and top == detail.top
+  }
 
-  claim before next_swab_section(_, tested, _, _, top) { tested == swabbed and top == detail.top }
+  claim before next_swab_section(given, _, top) { given == shown and top == detail.top }
 
-  is_possible = conflict.is_possible(model.sources, evidence.tested_only(every_site))
-  is_disproved_later = not is_possible
-    and conflict.is_possible(model.sources, evidence.tested_only(evidence.as_of(every_site, as_of)))
-  last_shown = if is_disproved_later { none } else { as_of }
-  model_then = model.as_of(last_shown)
-  sites_then = evidence.as_of(every_site, last_shown)
-  findings = evidence.tested_only(sites_then)
-  body = if is_possible {
-    found = odds.weigh(model.sources, findings)
-      else panic("some of a possible set of results are possible")
-    analysis(model_then, sites_then, found, detail)
+  covered = scope.choose(model, every_site, as_of)
+  body = if covered.is_possible {
+    analysis(covered.shown, detail)
   } else {
-    impossibility(model, findings)
+    impossibility(covered.shown)
   }
 
-  Report {
-    text: summary(model, findings)
-      + later_note(model, every_site, as_of, is_disproved_later)
-      + positive_section(model, findings)
-      + round_section(model_then, findings)
-      + test_warning(model)
-      + body
-      + caution,
-    is_impossible: not is_possible,
-  }
+  Report { text: opening(covered) + body + caution, is_impossible: not covered.is_possible }
+}
+
+// What every report begins with, whether or not its results are possible.
+fn opening(covered: Scope) -> Text {
+  Investigation { model, swabbed, .. } = covered.shown
+  summary(model, swabbed)
+    + later_note(covered.later)
+    + positive_section(model, swabbed)
+    + round_section(model, swabbed)
+    + test_warning(model)
+}
+
+// The rankings, for results that are possible.
+fn analysis(shown: Investigation, detail: Detail) -> Text {
+  Investigation { model, swabbed, .. } = shown
+  found =
+    odds.weigh(model.sources, swabbed) else panic("some of a possible set of results are possible")
+  ranking = explanations.rank(model.sources, swabbed, found, detail.top)
+  var text = source_section(model, stages.earlier(model, swabbed), found)
+    + explanation_section(model, swabbed, ranking)
+  if not swabbed.is_empty() { text += influence_section(model, swabbed, found, detail.top) }
+  text += next_swab_section(shown, found, detail.top)
+  if detail.has_fractions { text += fraction_section(model, found, ranking) }
+  text
 }
 
 pub proof fn report_ignores_order(
@@ -130,53 +131,26 @@ pub proof fn report_ignores_order(
 fn summary(model: Model, findings: [Finding]) -> Text {
   sources = model.sources.size.with_noun("source", "sources")
   combinations = combination.count(model.sources.size).with_commas()
-  Tally { positives, negatives } = total_of(findings)
+  Tally { positives, negatives } = evidence.total(findings)
   swabbed = Set.of(findings.map(finding => finding.site.point))
   points = model.points.size.with_noun("point", "points")
   "Looking for {model.allergen}: {sources}, in {combinations} combinations\n"
     + "Swabs: {positives} positive and {negatives} negative, at {swabbed.size} of {points}\n"
 }
 
-// Says what became of the swabs after the round that was asked for.
-fn later_note(model: Model, every_site: [Finding], as_of: Size?, is_disproved_later: Bool) -> Text {
-  last = as_of else return ""
-  opening = "As of {model.rounds[last].name}"
-  if is_disproved_later {
-    return "{opening}: not ranked, since later swabs make the results impossible\n"
-  }
+fn later_note(later: Later) -> Text {
+  match later {
+    :not_asked => ""
+    :disproving(round) =>
+      "As of {round}: not ranked, since later swabs make the results impossible\n"
+    :left_out(round, count, positives) => {
+      var text = "As of {round}: {count.with_noun("later swab", "later swabs")} not weighed\n"
+      if not positives.is_empty() {
+        text += "Positive only in later rounds: {positives.join(", ")}\n"
+      }
 
-  later = total_of(every_site.filter(finding => finding.site.round > last))
-  count = (later.positives + later.negatives).with_noun("later swab", "later swabs")
-  var text = "{opening}: {count} not weighed\n"
-  names = later_positives(model, every_site, last)
-  if not names.is_empty() {
-    text += "Positive only in later rounds: {names.join(", ")}\n"
-  }
-
-  text
-}
-
-// The tables stop at `last`, but no point that read positive may go unnamed.
-fn later_positives(model: Model, every_site: [Finding], last: Size) -> List<Text> {
-  claim every at, point in model.points {
-    spec positives = every_site.filter(one => one.site.point == at and one.tally.positives > 0)
-    positives.is_empty() or positives.any(one => one.site.round <= last) or result.has(point.name)
-  }
-
-  positives = every_site.filter(finding => finding.tally.positives > 0).map(finding => finding.site)
-  var names = List<Text>()
-  for at, point in model.points {
-    is_listed = positives.any(site => site.point == at and site.round <= last)
-    if positives.any(site => site.point == at) and not is_listed { names.push(point.name) }
-  }
-
-  names
-}
-
-fn total_of(findings: [Finding]) -> Tally {
-  Tally {
-    positives: findings.sum(finding => finding.tally.positives),
-    negatives: findings.sum(finding => finding.tally.negatives),
+      text
+    }
   }
 }
 
@@ -211,7 +185,7 @@ fn round_section(model: Model, findings: [Finding]) -> Text {
   if model.rounds.is_empty() { return "" }
   var rows: List<List<Text>> = [["Round", "Results", "Sources off"]]
   for at, round in model.rounds {
-    results = total_of(findings.filter(finding => finding.site.round == at))
+    results = evidence.total(findings.filter(finding => finding.site.round == at))
     off = round.off.map(source => model.sources[source].name)
     rows.push([
       round.name,
@@ -238,8 +212,8 @@ fn test_warning(model: Model) -> Text {
     """)
 }
 
-fn impossibility(model: Model, findings: [Finding]) -> Text {
-  proved require not conflict.can_happen(model.sources, findings)
+fn impossibility(shown: Investigation) -> Text {
+  proved require not conflict.can_happen(shown.model.sources, shown.swabbed)
 
   heading("IMPOSSIBLE UNDER THIS MODEL")
     + paragraph("""
@@ -247,29 +221,12 @@ fn impossibility(model: Model, findings: [Finding]) -> Text {
       This much is already impossible:
       """)
     + "\n"
-    + results_table(model, conflict.narrow(model.sources, findings))
+    + results_table(shown.model, conflict.narrow(shown.model.sources, shown.swabbed))
     + "\n"
     + paragraph("""
       Look for a source or a route that isn't listed, a chance of 0% or 100% that's too sure,
       or a result that was entered wrongly.
       """)
-}
-
-fn analysis(model: Model, every_site: [Finding], found: Odds, detail: Detail) -> Text {
-  proved require found.follows_from(model.sources, evidence.tested_only(every_site))
-
-  findings = evidence.tested_only(every_site)
-  ranking = explanations.rank(model.sources, findings, found, detail.top)
-  var text = source_section(model, stages.earlier(model, findings), found)
-    + explanation_section(model, findings, ranking)
-  if not findings.is_empty() {
-    text += influence_section(model, findings, found, detail.top)
-  }
-
-  choices = evidence.in_round(every_site, model.round_count() - 1)
-  text += next_swab_section(model, findings, found, choices, detail.top)
-  if detail.has_fractions { text += fraction_section(model, found, ranking) }
-  text
 }
 
 fn source_section(model: Model, earlier: [Stage], found: Odds) -> Text {
@@ -397,14 +354,8 @@ fn influence_section(model: Model, findings: [Finding], found: Odds, top: RowCou
 
 fn arrow(move: Move) -> Text { "{move.before.percent()} -> {move.after.percent()}" }
 
-fn next_swab_section(
-  model: Model,
-  findings: [Finding],
-  found: Odds,
-  choices: [Finding],
-  top: RowCount,
-) -> Text {
-  proved require found.follows_from(model.sources, findings)
+fn next_swab_section(shown: Investigation, found: Odds, top: RowCount) -> Text {
+  proved require found.follows_from(shown.model.sources, shown.swabbed)
 
   claim any next_swab.rank returned ranked {
     ranked.is_empty() or any columns(cells, _) returned laid_out {
@@ -412,12 +363,13 @@ fn next_swab_section(
     }
   }
 
-  candidates = next_swab.rank(model.sources, findings, found, choices)
+  Investigation { model, swabbed, last_round } = shown
+  candidates = next_swab.rank(model.sources, swabbed, found, last_round)
   best = candidates.first() else return heading("NEXT SWAB: no recommendation")
     + paragraph("No swab at a listed point is expected to move the odds measurably.")
 
   var outcome_rows: List<List<Text>> = [["If it reads", "Chance", "Source moved most"]]
-  for outcome in next_swab.outcomes(model.sources, findings, found, best.finding) {
+  for outcome in next_swab.outcomes(model.sources, swabbed, found, best.finding) {
     outcome_rows.push([
       outcome.reading.name,
       outcome.chance.percent(),
