@@ -1,5 +1,5 @@
 // Lemmas for the ranks that the report prints.
-part of report
+part of ranks
 
 proof fn rank_follows_the_last(chances: [Chance], at: Size) {
   require is_descending(chances), at < chances.size
@@ -24,7 +24,7 @@ proof fn rank_follows_the_last(chances: [Chance], at: Size) {
   }
 }
 
-proof fn order_keeps_ranks(chances: [Chance], order: [Int], ordered: [Chance]) {
+pub proof fn order_keeps_ranks(chances: [Chance], order: [Int], ordered: [Chance]) {
   require is_permutation(order, range_list(0, chances.size)), ordered.size == order.size
   require every at, index in order { 0 <= index < chances.size and ordered[at] == chances[index] }
 
