@@ -1,9 +1,6 @@
 // Puts the odds into words.
-
 import unicode { Align }
 import ./chance { Chance }
-import ./combination
-import ./conflict
 import ./evidence { Finding }
 import ./explanations { Ranking }
 import ./influence { Move }
@@ -12,9 +9,12 @@ import ./model { Model, Sources }
 import ./next_swab { Outcome, nanobits_per_bit }
 import ./odds { Odds }
 import ./ranks { is_descending, order_keeps_ranks, rank_among, rank_labels }
-import ./scope { Investigation, Later, Scope }
+import ./scope { Investigation, Scope }
+import ./sections/results {
+  impossibility, later_note, positive_section, results_table, round_section, summary, test_warning,
+}
 import ./stages { Stage }
-import ./swabs { Swab, Tally }
+import ./swabs { Swab }
 
 pub type RowCount = Int where it >= 1, "has to be 1 or more"
 
@@ -110,14 +110,14 @@ fn analysis(shown: Investigation, detail: Detail) -> Text {
 
 pub proof fn report_ignores_order(
   model: Model,
-  results: [Swab],
+  entered: [Swab],
   reordered: [Swab],
   as_of: Size?,
   detail: Detail,
 ) {
-  require is_permutation(results, reordered)
+  require is_permutation(entered, reordered)
 
-  claim if evidence.gather(model, results) returns findings {
+  claim if evidence.gather(model, entered) returns findings {
     if evidence.gather(model, reordered) returns same {
       if write(model, findings, as_of, detail) returns written {
         write(model, same, as_of, detail) == written
@@ -125,108 +125,7 @@ pub proof fn report_ignores_order(
     }
   }
 
-  evidence.findings_ignore_order(model, results, reordered)
-}
-
-fn summary(model: Model, findings: [Finding]) -> Text {
-  sources = model.sources.size.with_noun("source", "sources")
-  combinations = combination.count(model.sources.size).with_commas()
-  Tally { positives, negatives } = evidence.total(findings)
-  swabbed = Set.of(findings.map(finding => finding.site.point))
-  points = model.points.size.with_noun("point", "points")
-  "Looking for {model.allergen}: {sources}, in {combinations} combinations\n"
-    + "Swabs: {positives} positive and {negatives} negative, at {swabbed.size} of {points}\n"
-}
-
-fn later_note(later: Later) -> Text {
-  match later {
-    :not_asked => ""
-    :disproving(round) =>
-      "As of {round}: not ranked, since later swabs make the results impossible\n"
-    :left_out(round, count, positives) => {
-      var text = "As of {round}: {count.with_noun("later swab", "later swabs")} not weighed\n"
-      if not positives.is_empty() {
-        text += "Positive only in later rounds: {positives.join(", ")}\n"
-      }
-
-      text
-    }
-  }
-}
-
-// Has every swabbed round of a point that read positive in any.
-fn positive_section(model: Model, findings: [Finding]) -> Text {
-  claim every finding in findings {
-    (every other in findings {
-      other.site.point != finding.site.point or other.tally.positives == 0
-    })
-      or any columns(cells, _) returned laid_out {
-        result.ends_with(laid_out)
-          and any row in cells { row.size == 2 and row[0] == model.label(finding.site) }
-      }
-  }
-
-  positives = findings.filter(finding => finding.tally.positives > 0)
-  if positives.is_empty() { return "" }
-  points = Set.of(positives.map(finding => finding.site.point))
-  heading("POSITIVE SWABS")
-    + results_table(model, findings.filter(finding => points.has(finding.site.point)))
-}
-
-fn round_section(model: Model, findings: [Finding]) -> Text {
-  claim model.rounds.is_empty() or any columns(cells, _) returned laid_out {
-    result.ends_with(laid_out)
-      and cells.size == 1 + model.rounds.size
-      and every at, round in model.rounds {
-        cells[1 + at].size == 3 and cells[1 + at][0] == round.name
-      }
-  }
-
-  if model.rounds.is_empty() { return "" }
-  var rows: List<List<Text>> = [["Round", "Results", "Sources off"]]
-  for at, round in model.rounds {
-    results = evidence.total(findings.filter(finding => finding.site.round == at))
-    off = round.off.map(source => model.sources[source].name)
-    rows.push([
-      round.name,
-      results.describe(),
-      if off.is_empty() { "(none)" } else { off.join(" + ") },
-    ])
-  }
-
-  heading("ROUNDS") + columns(rows, [])
-}
-
-// Such rates are a valid model, but far likelier to be a test's accuracy entered as its error.
-fn test_warning(model: Model) -> Text {
-  var names = List<Text>()
-  for point in model.points {
-    if not point.test.is_better_than_guessing() { names.push_unique(point.test.name) }
-  }
-
-  if names.is_empty() { return "" }
-
-  heading("CHECK THE ERROR RATES OF: {names.join(", ")}") + paragraph("""
-    They add up to 100% or more, so these odds can't count a positive as a sign of the
-    allergen. They should say how often the test is wrong, and not how often it's right.
-    """)
-}
-
-fn impossibility(shown: Investigation) -> Text {
-  proved require not conflict.can_happen(shown.model.sources, shown.swabbed)
-
-  heading("IMPOSSIBLE UNDER THIS MODEL")
-    + paragraph("""
-      No combination of the listed sources could give these results, so nothing is ranked.
-      This much is already impossible:
-      """)
-    + "\n"
-    + results_table(shown.model, conflict.narrow(shown.model.sources, shown.swabbed))
-    + "\n"
-    + paragraph("""
-      Look for a source or a route that isn't listed, a chance of 0% or 100% that's too sure,
-      or a result that was entered wrongly.
-      """)
+  evidence.findings_ignore_order(model, entered, reordered)
 }
 
 fn source_section(model: Model, earlier: [Stage], found: Odds) -> Text {
@@ -314,12 +213,6 @@ fn unlisted_source_warning(model: Model, findings: [Finding], ranking: Ranking) 
       """)
     + "\n"
     + results_table(model, unexplained)
-}
-
-fn results_table(model: Model, findings: [Finding]) -> Text {
-  rows: List<List<Text>> =
-    findings.map(finding => [model.label(finding.site), finding.tally.describe()])
-  columns(rows, [])
 }
 
 fn influence_section(model: Model, findings: [Finding], found: Odds, top: RowCount) -> Text {
