@@ -1,8 +1,10 @@
-// The shapes of the report's text. Each of these ends with a newline.
+// The shapes of the report's text. Each function's result ends with a newline.
 import unicode { Align }
 import unicode/wrapping
 
 const page_width = 80.0
+
+pub type RowCount = Int where it >= 1, "has to be 1 or more"
 
 pub fn heading(title: Str) -> Text { "\n{title}\n" }
 

@@ -5,6 +5,7 @@ import system
 import ./combination
 import ./entries { Mistake }
 import ./evidence
+import ./layout
 import ./model { Model, find_round }
 import ./model_file
 import ./report
@@ -14,7 +15,7 @@ import ./swabs { Swab }
 data Options {
   model: cli.File,           // the sources, swab points and tests
   results: cli.FileOrDash?,  // a line for each swab, such as "mixer: positive"; - is standard input
-  top: report.RowCount = 5,  // how many explanations and points to list
+  top: layout.RowCount = 5,  // how many explanations and points to list
   brief: Bool,               // leave out the exact fractions
   as_of: cli.AnyText?,       // weigh only this round and the earlier ones
 }
