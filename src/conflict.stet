@@ -1,12 +1,9 @@
 // Tells whether results are impossible, and narrows them down to the ones that are worth checking.
 import ./combination { Combination, SourceIndex, includes }
-import ./evidence { Finding, fit }
+import ./evidence { Finding }
+import ./formulas { can_happen, fit, fit_of_all, prior_of, weight_of }
 import ./model { Sources }
-import ./odds { fit_of_all, prior_of, weight_of }
-
-pub spec fn can_happen(sources: Sources, findings: [Finding]) -> Bool {
-  any present in 0..(1 << sources.size) { weight_of(sources, findings, present) > 0 }
-}
+import ./odds
 
 // Given findings that are impossible together, returns some that still are, none of which can be
 // spared. There may be other such sets.

@@ -1,11 +1,8 @@
-// How well the results at a site fit a combination of sources.
-//
-// A likelihood here is a whole number: the chance of the results, times a denominator that's the
-// same for every combination. That cancels when combinations are compared, so it's never worked
-// out.
+// The results at each site, and how well they fit a combination of sources, as formulas.stet says.
 import big { Nat, power }
 import ./combination { Combination, SourceIndex, includes }
-import ./model { Model, Point, Route, Site, Test }
+import ./formulas { all_ways, clean_ways, fit, fit_if_clean, fit_if_reached }
+import ./model { Model, Point, Route, Site }
 import ./swabs { Reading, Swab, Tally }
 
 // A site's results, and their likelihood if some source reached it and if none did. `point` is the
@@ -21,51 +18,6 @@ pub type Finding {
   claim @ways.value() == all_ways(@point.routes)
   claim @if_reached.value() == fit_if_reached(@point.test, @tally)
   claim @if_clean.value() == fit_if_clean(@point.test, @tally)
-
-// At a point that was reached, a positive is right and a negative is false. Each case is multiplied
-// by the other's denominator, so that they share one.
-pub spec fn fit_if_reached(method: Test, tally: Tally) -> Int {
-  claim result >= 0
-
-  power(method.false_negative.no.value(), tally.positives)
-    * power(method.false_negative.yes.value(), tally.negatives)
-    * power(method.false_positive.whole.value(), tally.positives + tally.negatives)
-}
-
-// At a clean point, a positive is false and a negative is right.
-pub spec fn fit_if_clean(method: Test, tally: Tally) -> Int {
-  claim result >= 0
-
-  power(method.false_positive.yes.value(), tally.positives)
-    * power(method.false_positive.no.value(), tally.negatives)
-    * power(method.false_negative.whole.value(), tally.positives + tally.negatives)
-}
-
-// The common denominator of a point's routes.
-pub spec fn all_ways(routes: [Route]) -> Int {
-  claim result > 0
-
-  last = routes.last() else return 1
-  all_ways(routes[..routes.size - 1]) * last.reach.whole.value()
-}
-
-// Out of `all_ways`, those in which every source that's present misses the point.
-pub spec fn clean_ways(routes: [Route], present: Combination) -> Int {
-  claim 0 <= result <= all_ways(routes)
-
-  last = routes.last() else return 1
-  misses = if includes(present, last.source) { last.reach.no } else { last.reach.whole }
-  clean_ways(routes[..routes.size - 1], present) * misses.value()
-}
-
-// The law of total probability, over whether the point was reached.
-pub spec fn fit(point: Point, tally: Tally, present: Combination) -> Int {
-  claim result >= 0
-
-  clean = clean_ways(point.routes, present)
-  (all_ways(point.routes) - clean) * fit_if_reached(point.test, tally)
-    + clean * fit_if_clean(point.test, tally)
-}
 
 pub fn Finding.new(site: Site, point: Point, tally: Tally) -> Finding {
   claim result.site == site and result.point == point and result.tally == tally

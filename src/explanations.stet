@@ -3,8 +3,9 @@ import big { Nat }
 import ./chance { Chance }
 import ./combination { Combination }
 import ./evidence { Finding }
+import ./formulas { total_weight, weight_of }
 import ./model { Sources }
-import ./odds { Odds, weight_of }
+import ./odds { Odds }
 
 pub data Explanation { present: Combination, chance: Chance }
 
@@ -123,19 +124,19 @@ pub fn rank(sources: Sources, findings: [Finding], found: Odds, limit: Int) -> R
     invariant are_likeliest(best, sources, findings, present, limit)
     invariant best.size + others == possible_count(sources, findings, present)
     invariant best.sum(listed => listed.chance.yes.value()) + weight_of_others.value()
-      == odds.total_weight(sources, findings, present)
+      == total_weight(sources, findings, present)
     invariant best.size == limit or heaviest_other.weight.value() == 0
     invariant every listed in best { listed.chance.yes.value() >= heaviest_other.weight.value() }
     invariant heaviest_other.completes(best, sources, findings, present)
 
     weight = found.weight(sources, findings, present)
-    prove odds.total_weight(sources, findings, present + 1)
-      == odds.total_weight(sources, findings, present) + weight.value()
+    prove total_weight(sources, findings, present + 1)
+      == total_weight(sources, findings, present) + weight.value()
     if weight.is_zero() { continue }
     place = best.partition_point(kept => kept.chance.yes.compare(weight) >= 0)
     best.insert(place, Explanation { present, chance: found.share(weight) })
     prove best.sum(listed => listed.chance.yes.value()) + weight_of_others.value()
-      == odds.total_weight(sources, findings, present) + weight.value()
+      == total_weight(sources, findings, present) + weight.value()
     prove heaviest_other.completes(best, sources, findings, present + 1)
     if best.size > limit and best.pop() is some(dropped) {
       others += 1

@@ -10,9 +10,10 @@ part proofs/alike
 import big { Nat }
 import ./chance { Chance }
 import ./combination { Combination, SourceIndex }
-import ./evidence { Finding, fit }
+import ./evidence { Finding }
+import ./formulas { fit, fit_of_all, source_weight, total_weight, weight_of }
 import ./model { Sources }
-import ./odds { Odds, Sums, fit_of_all, source_weight, total_weight, weight_of }
+import ./odds { Odds, Sums }
 
 pub data Move { before: Chance, after: Chance }
 

@@ -7,53 +7,13 @@ part proofs/negatives, proofs/off, proofs/untested
 import big { Nat }
 import ./chance { Chance }
 import ./combination { Combination, SourceCount, SourceIndex, includes }
-import ./evidence { Finding, all_ways, clean_ways, fit, fit_if_clean, fit_if_reached }
+import ./evidence { Finding }
+import ./formulas {
+  all_ways, clean_ways, fit, fit_if_clean, fit_if_reached, fit_of_all, prior_of, source_weight,
+  total_weight, weight_of,
+}
 import ./model { Model, Route, Sources }
 import ./swabs { Swab }
-
-// The prior chance of a combination among the first `count` sources, times a fixed denominator.
-pub spec fn prior_of(sources: Sources, count: Int, present: Combination) -> Int {
-  claim result >= 0
-
-  if count <= 0 or count > sources.size { return 1 }
-  prior = sources[count - 1].prior
-  share = if includes(present, count - 1) { prior.yes } else { prior.no }
-  prior_of(sources, count - 1, present) * share.value()
-}
-
-pub spec fn fit_of_all(findings: [Finding], present: Combination) -> Int {
-  claim result >= 0
-
-  last = findings.last() else return 1
-  fit_of_all(findings[..findings.size - 1], present) * fit(last.point, last.tally, present)
-}
-
-// The chance that exactly this combination is present and gives these results, times a fixed
-// denominator.
-pub spec fn weight_of(sources: Sources, findings: [Finding], present: Combination) -> Int {
-  claim result >= 0
-
-  prior_of(sources, sources.size, present) * fit_of_all(findings, present)
-}
-
-// The total weight of the first `count` combinations.
-pub spec fn total_weight(sources: Sources, findings: [Finding], count: Combination) -> Int {
-  range_list(0, count).sum(present => weight_of(sources, findings, present))
-}
-
-// The same, for just those that include `source`.
-pub spec fn source_weight(
-  sources: Sources,
-  findings: [Finding],
-  count: Combination,
-  source: SourceIndex,
-) -> Int {
-  range_list(0, count).sum(present => if includes(present, source) {
-    weight_of(sources, findings, present)
-  } else {
-    0
-  })
-}
 
 pub fn prior_weight(sources: Sources, present: Combination) -> Nat {
   claim result.value() == prior_of(sources, sources.size, present)

@@ -1,6 +1,7 @@
 // Puts the report together. scope.stet decides what it covers, and sections/ has its tables.
 import ./evidence { Finding }
 import ./explanations
+import ./formulas { weight_of }
 import ./layout { RowCount }
 import ./model { Model }
 import ./next_swab
@@ -36,7 +37,7 @@ pub fn write(model: Model, every_site: [Finding], as_of: Size?, detail: Detail) 
 
   // Every swab has a say in whether the results are possible, whatever the options are.
   claim result.is_impossible == every present in 0..(1 << model.sources.size) {
-    odds.weight_of(model.sources, evidence.tested_only(every_site), present) == 0
+    weight_of(model.sources, evidence.tested_only(every_site), present) == 0
   }
 
   claim if result.is_impossible { analysis never called }

@@ -1,6 +1,7 @@
 // Decides which rounds a report covers, and whether their results may be ranked.
-import ./conflict { can_happen }
+import ./conflict
 import ./evidence { Finding, tested_only }
+import ./formulas { can_happen }
 import ./model { Model }
 
 // A model and what was found in its rounds, which may have been cut after one of them.

@@ -1,8 +1,9 @@
 // The odds as they stood after earlier rounds.
 import ./combination { Combination }
 import ./evidence { Finding }
+import ./formulas { fit_of_all, weight_of }
 import ./model { Model, Sources }
-import ./odds { Odds, Sums, fit_of_all, weight_of }
+import ./odds { Odds, Sums }
 
 // The odds from a round and those before it. `round` is a position in the model's rounds.
 pub data Stage { round: Size, then: Odds }

@@ -2,6 +2,7 @@
 import ../combination
 import ../conflict
 import ../evidence { Finding }
+import ../formulas { can_happen }
 import ../layout { columns, heading, paragraph }
 import ../model { Model }
 import ../scope { Investigation, Later }
@@ -92,7 +93,7 @@ pub fn test_warning(model: Model) -> Text {
 }
 
 pub fn impossibility(shown: Investigation) -> Text {
-  proved require not conflict.can_happen(shown.model.sources, shown.swabbed)
+  proved require not can_happen(shown.model.sources, shown.swabbed)
 
   heading("IMPOSSIBLE UNDER THIS MODEL")
     + paragraph("""
