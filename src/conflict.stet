@@ -37,7 +37,7 @@ pub fn is_possible(sources: Sources, findings: [Finding]) -> Bool {
   claim result == can_happen(sources, findings)
 
   widest = all_suspects(sources, findings)
-  proof fits_all_or_none(findings, widest)
+  proof formulas.fits_all_or_none(findings, widest)
   prove every present in 0..(1 << sources.size) {
     if weight_of(sources, findings, present) > 0 { weight_of(sources, findings, widest) > 0 }
   } by {
@@ -76,9 +76,9 @@ proof fn widest_fits_too(
 
   prove prior_of(sources, sources.size, present) > 0 and fit_of_all(findings, present) > 0
 
-  fits_all_or_none(findings, present)
-  fits_all_or_none(findings, widest)
-  priors_all_or_none(sources, sources.size, present)
+  formulas.fits_all_or_none(findings, present)
+  formulas.fits_all_or_none(findings, widest)
+  formulas.priors_all_or_none(sources, sources.size, present)
 
   // A combination that fits has no source that's ruled out, so the widest has all that it has.
   prove every finding in findings {
@@ -99,27 +99,6 @@ proof fn widest_fits_too(
   }
 }
 
-proof fn priors_all_or_none(sources: Sources, count: Size, present: Combination) {
-  require count <= sources.size
-
-  claim (prior_of(sources, count, present) > 0) == every at in 0..count {
-    if includes(present, at) {
-      sources[at].prior.yes.value() > 0
-    } else {
-      sources[at].prior.no.value() > 0
-    }
-  }
-
-  if count > 0 { priors_all_or_none(sources, count - 1, present) }
-}
-
-proof fn fits_all_or_none(findings: [Finding], present: Combination) {
-  claim (fit_of_all(findings, present) > 0)
-    == every finding in findings { fit(finding.point, finding.tally, present) > 0 }
-
-  if not findings.is_empty() { fits_all_or_none(findings[..findings.size - 1], present) }
-}
-
 proof fn fewer_can_happen(sources: Sources, findings: [Finding], at: Size) {
   require at < findings.size, can_happen(sources, findings)
 
@@ -130,6 +109,6 @@ proof fn fewer_can_happen(sources: Sources, findings: [Finding], at: Size) {
       weight_of(sources, findings.without(at), present) > 0
     }
   } by {
-    fits_all_or_none(findings, present)
+    formulas.fits_all_or_none(findings, present)
   }
 }

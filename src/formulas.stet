@@ -5,6 +5,8 @@
 //
 // Each formula gives a whole number: a chance, times a denominator that's the same for every
 // combination. That cancels when combinations are compared, so it's never worked out.
+part proofs/products
+
 import big { power }
 import ./combination { Combination, SourceIndex, includes }
 import ./evidence { Finding }

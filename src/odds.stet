@@ -39,7 +39,7 @@ pub fn likelihood(findings: [Finding], present: Combination) -> Nat {
   if findings.is_empty() { return Nat.from_u64(1) }
   if findings.size == 1 { return findings[0].likelihood(present) }
   half = findings.size / 2
-  proof fits_multiply(findings[..half], findings[half..], present)
+  proof formulas.fits_multiply(findings[..half], findings[half..], present)
   likelihood(findings[..half], present).mul(likelihood(findings[half..], present))
 }
 
@@ -58,34 +58,12 @@ pub fn weight_without_one(
   // Dividing is quicker than multiplying the others, unless they're few and long. It fails for 0.
   are_few_and_long = findings.size <= 4 and with_all.bit_length() > 2048
   if not are_few_and_long and with_all.div_rem(findings[at].likelihood(present)) is some(division) {
-    proof one_fit_divides_out(sources, findings, at, present)
+    proof formulas.one_fit_divides_out(sources, findings, at, present)
     return division.quotient
   }
 
-  proof fits_multiply(findings[..at], findings[at + 1..], present)
+  proof formulas.fits_multiply(findings[..at], findings[at + 1..], present)
   weight(sources, findings[..at], present).mul(likelihood(findings[at + 1..], present))
-}
-
-proof fn one_fit_divides_out(
-  sources: Sources,
-  findings: [Finding],
-  at: Size,
-  present: Combination,
-) {
-  require at < findings.size, fit(findings[at].point, findings[at].tally, present) > 0
-
-  spec factor = fit(findings[at].point, findings[at].tally, present)
-  spec rest = weight_of(sources, findings.without(at), present)
-  claim rest == weight_of(sources, findings, present) / factor
-
-  one_fit_factors_out(findings, at, present)
-}
-
-pub proof fn fits_multiply(some_findings: [Finding], more: [Finding], present: Combination) {
-  claim fit_of_all(some_findings + more, present)
-    == fit_of_all(some_findings, present) * fit_of_all(more, present)
-
-  if not more.is_empty() { fits_multiply(some_findings, more[..more.size - 1], present) }
 }
 
 // Running totals of weights: over all combinations, and over those that include each source.

@@ -14,7 +14,7 @@ proof fn misfit_leaves_no_weight(
   claim at == misfit or weight_of(sources, findings.without(at), present) == 0
 
   if at != misfit {
-    odds.one_fit_factors_out(
+    formulas.one_fit_factors_out(
       findings.without(at),
       if misfit < at { misfit } else { misfit - 1 },
       present,
@@ -67,8 +67,8 @@ proof fn either_leaves_the_same(
   claim fit_of_all(findings.without(early), present) == fit_of_all(findings.without(late), present)
 
   if early < late {
-    odds.one_fit_factors_out(findings.without(early), late - 1, present)
-    odds.one_fit_factors_out(findings.without(late), early, present)
+    formulas.one_fit_factors_out(findings.without(early), late - 1, present)
+    formulas.one_fit_factors_out(findings.without(late), early, present)
     prove findings.without(early).without(late - 1) == findings.without(late).without(early)
   }
 }

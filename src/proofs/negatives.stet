@@ -111,20 +111,6 @@ spec fn split(
   }
 }
 
-pub proof fn one_fit_factors_out(findings: [Finding], at: Size, present: Combination) {
-  require at < findings.size
-
-  claim fit_of_all(findings, present)
-    == fit_of_all(findings.without(at), present)
-      * fit(findings[at].point, findings[at].tally, present)
-
-  spec before = findings[..findings.size - 1]
-  if at < findings.size - 1 {
-    one_fit_factors_out(before, at, present)
-    prove findings.without(at)[..findings.size - 2] == before.without(at)
-  }
-}
-
 proof fn sums_split(
   sources: Sources,
   findings: [Finding],
@@ -148,7 +134,7 @@ proof fn sums_split(
 
   if count > 0 {
     sums_split(sources, findings, at, count - 1, source)
-    one_fit_factors_out(findings, at, count - 1)
+    formulas.one_fit_factors_out(findings, at, count - 1)
     spec added = weight_of(sources, findings, count - 1)
     prove added
       == weight_of(sources, findings.without(at), count - 1) * fit(point, tally, count - 1)
