@@ -215,78 +215,6 @@ pub fn as_of(findings: [Finding], round: Size?) -> List<Finding> {
   findings.filter(finding => finding.site.round <= last)
 }
 
-// An untested point fits every combination equally, so leaving it out changes no odds.
-pub proof fn untested_is_no_evidence(point: Point, one: Combination, other: Combination) {
-  claim fit(point, Tally {}, one) == fit(point, Tally {}, other)
-}
-
-// A negative swab favors whichever combination is likelier to leave its point clean, as long as the
-// test is better than guessing.
-pub proof fn negative_is_evidence(point: Point, cleaner: Combination, dirtier: Combination) {
-  require point.test.is_better_than_guessing()
-  require clean_ways(point.routes, cleaner) > clean_ways(point.routes, dirtier)
-
-  claim fit(point, Tally { negatives: 1 }, cleaner) > fit(point, Tally { negatives: 1 }, dirtier)
-
-  spec one = Tally { negatives: 1 }
-  spec gap = fit_if_clean(point.test, one) - fit_if_reached(point.test, one)
-
-  // The two fits differ by this gap, times the difference in their clean ways.
-  prove gap > 0
-}
-
-// Whether the results so far leave it open that the point was reached, and also that it wasn't.
-// Only a test that's never wrong in one direction can settle that.
-pub spec fn Finding.is_open(self) -> Bool {
-  fit_if_reached(@point.test, @tally) > 0 and fit_if_clean(@point.test, @tally) > 0
-}
-
-pub spec fn Finding.adds_negative_to(self, earlier: Finding) -> Bool {
-  @point == earlier.point
-    and @tally.positives == earlier.tally.positives
-    and @tally.negatives == earlier.tally.negatives + 1
-}
-
-// Whatever a point's earlier results were, one more negative makes it likelier that it's clean.
-pub proof fn negative_points_to_clean(earlier: Finding, later: Finding) {
-  require earlier.point.test.is_better_than_guessing(), earlier.is_open()
-  require later.adds_negative_to(earlier)
-
-  spec method = earlier.point.test
-  claim fit_if_clean(method, later.tally) * fit_if_reached(method, earlier.tally)
-    > fit_if_reached(method, later.tally) * fit_if_clean(method, earlier.tally)
-
-  spec if_reached = method.false_negative.yes.value() * method.false_positive.whole.value()
-  spec if_clean = method.false_positive.no.value() * method.false_negative.whole.value()
-  prove if_clean > if_reached
-  prove fit_if_reached(method, later.tally) == fit_if_reached(method, earlier.tally) * if_reached
-  prove fit_if_clean(method, later.tally) == fit_if_clean(method, earlier.tally) * if_clean
-}
-
-// So it too shifts the odds toward whichever combination is likelier to leave the point clean.
-pub proof fn every_negative_is_evidence(
-  earlier: Finding,
-  later: Finding,
-  cleaner: Combination,
-  dirtier: Combination,
-) {
-  require earlier.point.test.is_better_than_guessing(), earlier.is_open()
-  require later.adds_negative_to(earlier)
-  require clean_ways(earlier.point.routes, cleaner) > clean_ways(earlier.point.routes, dirtier)
-
-  spec point = earlier.point
-  claim fit(point, later.tally, cleaner) * fit(point, earlier.tally, dirtier)
-    > fit(point, later.tally, dirtier) * fit(point, earlier.tally, cleaner)
-
-  negative_points_to_clean(earlier, later)
-  spec shift = fit_if_clean(point.test, later.tally) * fit_if_reached(point.test, earlier.tally)
-    - fit_if_reached(point.test, later.tally) * fit_if_clean(point.test, earlier.tally)
-  spec gap = clean_ways(point.routes, cleaner) - clean_ways(point.routes, dirtier)
-  prove fit(point, later.tally, cleaner) * fit(point, earlier.tally, dirtier)
-      - fit(point, later.tally, dirtier) * fit(point, earlier.tally, cleaner)
-    == shift * gap * all_ways(point.routes)
-}
-
 pub proof fn fallible_results_always_fit(point: Point, tally: Tally, present: Combination) {
   require point.test.is_fallible()
 

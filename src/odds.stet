@@ -12,8 +12,8 @@ import ./formulas {
   all_ways, clean_ways, fit, fit_if_clean, fit_if_reached, fit_of_all, prior_of, source_weight,
   total_weight, weight_of,
 }
-import ./model { Model, Route, Sources }
-import ./swabs { Swab }
+import ./model { Model, Point, Route, Sources }
+import ./swabs { Swab, Tally }
 
 pub fn prior_weight(sources: Sources, present: Combination) -> Nat {
   claim result.value() == prior_of(sources, sources.size, present)

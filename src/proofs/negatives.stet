@@ -1,8 +1,76 @@
-// What one more negative swab does to a source's odds, whatever the other results are.
+// What one more negative swab does to the odds, whatever the other results are.
 //
 // It needn't lower every source that reaches its point. If just one of two suspects is needed to
 // explain a positive elsewhere, a negative that counts more against one counts for the other.
 part of odds
+
+// Whether the results so far leave it open that the point was reached, and also that it wasn't.
+// Only a test that's never wrong in one direction can settle that.
+pub spec fn is_open(finding: Finding) -> Bool {
+  fit_if_reached(finding.point.test, finding.tally) > 0
+    and fit_if_clean(finding.point.test, finding.tally) > 0
+}
+
+pub spec fn has_one_more_negative(later: Finding, earlier: Finding) -> Bool {
+  later.point == earlier.point
+    and later.tally.positives == earlier.tally.positives
+    and later.tally.negatives == earlier.tally.negatives + 1
+}
+
+// Whatever a point's earlier results were, one more negative makes it likelier that it's clean.
+pub proof fn negative_points_to_clean(earlier: Finding, later: Finding) {
+  require earlier.point.test.is_better_than_guessing(), is_open(earlier)
+  require has_one_more_negative(later, earlier)
+
+  spec method = earlier.point.test
+  claim fit_if_clean(method, later.tally) * fit_if_reached(method, earlier.tally)
+    > fit_if_reached(method, later.tally) * fit_if_clean(method, earlier.tally)
+
+  spec if_reached = method.false_negative.yes.value() * method.false_positive.whole.value()
+  spec if_clean = method.false_positive.no.value() * method.false_negative.whole.value()
+  prove if_clean > if_reached
+  prove fit_if_reached(method, later.tally) == fit_if_reached(method, earlier.tally) * if_reached
+  prove fit_if_clean(method, later.tally) == fit_if_clean(method, earlier.tally) * if_clean
+}
+
+// So it too shifts the odds toward whichever combination is likelier to leave the point clean.
+pub proof fn every_negative_is_evidence(
+  earlier: Finding,
+  later: Finding,
+  cleaner: Combination,
+  dirtier: Combination,
+) {
+  require earlier.point.test.is_better_than_guessing(), is_open(earlier)
+  require has_one_more_negative(later, earlier)
+  require clean_ways(earlier.point.routes, cleaner) > clean_ways(earlier.point.routes, dirtier)
+
+  spec point = earlier.point
+  claim fit(point, later.tally, cleaner) * fit(point, earlier.tally, dirtier)
+    > fit(point, later.tally, dirtier) * fit(point, earlier.tally, cleaner)
+
+  negative_points_to_clean(earlier, later)
+  spec shift = fit_if_clean(point.test, later.tally) * fit_if_reached(point.test, earlier.tally)
+    - fit_if_reached(point.test, later.tally) * fit_if_clean(point.test, earlier.tally)
+  spec gap = clean_ways(point.routes, cleaner) - clean_ways(point.routes, dirtier)
+  prove fit(point, later.tally, cleaner) * fit(point, earlier.tally, dirtier)
+      - fit(point, later.tally, dirtier) * fit(point, earlier.tally, cleaner)
+    == shift * gap * all_ways(point.routes)
+}
+
+// A first negative always does. The lemma above supposes that the point is open, so without this
+// one, a slip in `is_open` could leave it saying nothing.
+pub proof fn negative_is_evidence(point: Point, cleaner: Combination, dirtier: Combination) {
+  require point.test.is_better_than_guessing()
+  require clean_ways(point.routes, cleaner) > clean_ways(point.routes, dirtier)
+
+  claim fit(point, Tally { negatives: 1 }, cleaner) > fit(point, Tally { negatives: 1 }, dirtier)
+
+  spec one = Tally { negatives: 1 }
+  spec gap = fit_if_clean(point.test, one) - fit_if_reached(point.test, one)
+
+  // The two fits differ by this gap, times the difference in their clean ways.
+  prove gap > 0
+}
 
 // A negative lowers exactly the sources that would be likelier if its point was reached than if it
 // was clean, and raises those that would be less likely.
@@ -16,8 +84,8 @@ pub proof fn negative_moves_sources_toward_clean(
   source: SourceIndex,
 ) {
   require at < findings.size, source < sources.size
-  require later.adds_negative_to(findings[at])
-  require later.point.test.is_better_than_guessing(), findings[at].is_open()
+  require has_one_more_negative(later, findings[at])
+  require later.point.test.is_better_than_guessing(), is_open(findings[at])
   require before.follows_from(sources, findings)
   require after.follows_from(sources, findings.with_item_at(at, later))
 
@@ -33,7 +101,7 @@ pub proof fn negative_moves_sources_toward_clean(
   spec method = later.point.test
   spec earlier = findings[at]
   prove findings.with_item_at(at, later).without(at) == others
-  evidence.negative_points_to_clean(earlier, later)
+  negative_points_to_clean(earlier, later)
   sums_split(sources, findings, at, 1 << sources.size, source)
   sums_split(sources, findings.with_item_at(at, later), at, 1 << sources.size, source)
   mixes_compare(
@@ -62,8 +130,8 @@ pub proof fn negative_lowers_a_lone_suspect(
   suspect: SourceIndex,
 ) {
   require at < findings.size, suspect < sources.size
-  require later.adds_negative_to(findings[at])
-  require later.point.test.is_better_than_guessing(), findings[at].is_open()
+  require has_one_more_negative(later, findings[at])
+  require later.point.test.is_better_than_guessing(), is_open(findings[at])
   require before.follows_from(sources, findings)
   require after.follows_from(sources, findings.with_item_at(at, later))
   require is_only_route(later.point.routes, suspect), before.of_source[suspect].is_in_doubt()
