@@ -1,5 +1,7 @@
 // The results at each site, and how well they fit a combination of sources, as formulas.stet says.
-import big { Nat, power }
+part proofs/allowed, proofs/gathering
+
+import big { Nat }
 import ./combination { Combination, SourceIndex, includes }
 import ./formulas { all_ways, clean_ways, fit, fit_if_clean, fit_if_reached }
 import ./model { Model, Point, Route, Site }
@@ -89,21 +91,6 @@ pub fn Finding.rules_out(self, source: SourceIndex) -> Bool {
     and @point.routes.any(route => route.source == source and route.reach.no.is_zero())
 }
 
-// No combination that fits has a source that's ruled out, and any other source can be added to it.
-pub proof fn more_sources_still_fit(finding: Finding, fewer: Combination, more: Combination) {
-  require fit(finding.point, finding.tally, fewer) > 0
-
-  claim every source: SourceIndex { not (includes(fewer, source) and finding.rules_out(source)) }
-  claim if (every source: SourceIndex {
-    if includes(more, source) { not finding.rules_out(source) } else { not includes(fewer, source) }
-  }) {
-    fit(finding.point, finding.tally, more) > 0
-  }
-
-  prove finding.allows(fewer)
-  prove finding.allows(more) == (fit(finding.point, finding.tally, more) > 0)
-}
-
 // Whether the point read positive, although this combination is sure to leave it clean.
 pub fn Finding.is_unexplained_by(self, present: Combination) -> Bool {
   claim result
@@ -126,24 +113,6 @@ fn can_miss(routes: [Route], present: Combination) -> Bool {
   not routes.any(route => includes(present, route.source) and route.reach.no.is_zero())
 }
 
-proof fn reaching_takes_a_route(routes: [Route], present: Combination) {
-  claim (clean_ways(routes, present) < all_ways(routes)) == any route in routes {
-    includes(present, route.source) and route.reach.yes.value() > 0
-  }
-
-  if not routes.is_empty() { reaching_takes_a_route(routes[..routes.size - 1], present) }
-}
-
-proof fn missing_takes_every_route(routes: [Route], present: Combination) {
-  claim (clean_ways(routes, present) == 0) == any route in routes {
-    includes(present, route.source) and route.reach.no.value() == 0
-  }
-
-  if not routes.is_empty() {
-    missing_takes_every_route(routes[..routes.size - 1], present)
-  }
-}
-
 // One finding for each site, by point and then by round, whether or not it was swabbed.
 pub fn gather(model: Model, results: [Swab]) -> List<Finding> {
   claim result.size == model.points.size * model.round_count()
@@ -159,28 +128,6 @@ pub fn gather(model: Model, results: [Swab]) -> List<Finding> {
     site = Site { point: at / rounds, round: at % rounds }
     Finding(site, model.point_at(site), swabs.tally(results, site))
   })
-}
-
-// The report is made from the findings alone, so it can't depend on the order either.
-pub proof fn findings_ignore_order(model: Model, results: [Swab], reordered: [Swab]) {
-  require is_permutation(results, reordered)
-
-  claim gather(model, results) == gather(model, reordered)
-}
-
-// Whatever is swabbed in other rounds, a round's findings stay as they are. Each finding is a
-// factor of its own in the odds, so no swab can count as a repeat of one from another round.
-pub proof fn rounds_share_no_swabs(model: Model, results: [Swab], others: [Swab], round: Size) {
-  require results.filter(swab => swab.site.round == round)
-    == others.filter(swab => swab.site.round == round)
-
-  claim if gather(model, results) returns findings {
-    if gather(model, others) returns same {
-      every at, finding in findings {
-        if finding.site.round == round { finding == same[at] }
-      }
-    }
-  }
 }
 
 pub fn tested_only(findings: [Finding]) -> List<Finding> {
@@ -213,20 +160,4 @@ pub fn as_of(findings: [Finding], round: Size?) -> List<Finding> {
 
   last = round else return findings
   findings.filter(finding => finding.site.round <= last)
-}
-
-pub proof fn fallible_results_always_fit(point: Point, tally: Tally, present: Combination) {
-  require point.test.is_fallible()
-
-  claim fit(point, tally, present) > 0
-
-  // Both fits are products of such powers, and `fit` is a mix of the two.
-  positive_power(point.test.false_negative.no.value(), tally.positives)
-  positive_power(point.test.false_negative.yes.value(), tally.negatives)
-}
-
-proof fn positive_power(base: Int, exponent: Int) {
-  require base > 0, exponent >= 0
-
-  claim power(base, exponent) > 0
 }
