@@ -13,7 +13,8 @@ import ./combination { Combination, SourceIndex }
 import ./evidence { Finding }
 import ./formulas { fit, fit_of_all, source_weight, total_weight, weight_of }
 import ./model { Sources }
-import ./odds { Odds, Sums }
+import ./odds { Odds }
+import ./sums { Sums, adding_covers_one_more }
 
 pub data Move { before: Chance, after: Chance }
 
@@ -180,11 +181,11 @@ fn odds_without_each(
       spec before = sums[at]
       spec others = findings.without(chosen[at])
       sums[at].add(present, weight)
-      proof odds.adding_covers_one_more(before, sums[at], sources, others, present)
+      proof adding_covers_one_more(before, sums[at], sources, others, present)
     }
   }
 
-  sums.map(sum => sum.odds() else panic("some of a possible set of results are possible"))
+  sums.map(sum => odds.from_sums(sum) else panic("some of a possible set of results are possible"))
 }
 
 // For the finding at each of these positions, the prior times the others' likelihoods.

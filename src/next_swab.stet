@@ -9,7 +9,8 @@ import ./chance { Chance }
 import ./combination { Combination }
 import ./evidence { Finding }
 import ./model { Sources }
-import ./odds { Odds, Sums }
+import ./odds { Odds }
+import ./sums { Sums }
 import ./swabs { Reading }
 
 // Information is rounded to billionths of a bit, so that noise in the floats can't pass for some.
@@ -110,7 +111,7 @@ pub fn outcomes(
 
   var possible = List<(Reading, Odds)>(), total = Nat.zero()
   for (reading, sums) in [(Reading.positive, if_positive), (Reading.negative, if_negative)] {
-    then = sums.odds() else continue
+    then = odds.from_sums(sums) else continue
 
     // Both readings make the same number of swabs, so their weights share a denominator.
     total = total.add(then.total)

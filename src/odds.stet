@@ -13,6 +13,7 @@ import ./formulas {
   total_weight, weight_of,
 }
 import ./model { Model, Point, Route, Sources }
+import ./sums { Sums }
 import ./swabs { Swab, Tally }
 
 pub fn prior_weight(sources: Sources, present: Combination) -> Nat {
@@ -66,90 +67,6 @@ pub fn weight_without_one(
   weight(sources, findings[..at], present).mul(likelihood(findings[at + 1..], present))
 }
 
-// Running totals of weights: over all combinations, and over those that include each source.
-//
-// Of a source's two totals, with it and without it, `resting` has the one that the latest weight
-// wasn't added to. So it only changes when the source comes or goes, which for most is seldom.
-pub type Sums { pub readonly total: Nat, latest: Combination, resting: List<Nat> }
-  claim @resting.size <= combination.max_sources
-  claim every sum in @resting { sum.value() <= @total.value() }
-
-pub spec fn Sums.by_source(self) -> [Int] {
-  range_list(0, @resting.size).map(source => {
-    resting = @resting[source].value()
-    if includes(@latest, source) { @total.value() - resting } else { resting }
-  })
-}
-
-pub fn Sums.new(sources: SourceCount) -> Sums {
-  claim result.total.value() == 0 and result.by_source().size == sources
-  claim every sum in result.by_source() { sum == 0 }
-
-  Sums { total: Nat.zero(), latest: 0, resting: List.filled(sources, Nat.zero()) }
-}
-
-pub fn Sums.add(edit self, present: Combination, amount: Nat) {
-  claim @total.value() == (old @total).value() + amount.value()
-  claim @by_source().size == (old self).by_source().size
-  claim every source, sum in @by_source() {
-    sum
-      == (old self).by_source()[source] + if includes(present, source) { amount.value() } else { 0 }
-  }
-
-  @turn_to(present)
-  @total = @total.add(amount)
-}
-
-fn Sums.turn_to(edit self, present: Combination) {
-  claim @latest == present and @total == old @total and @resting.size == (old @resting).size
-  claim every source, sum in @resting {
-    spec before = (old @resting)[source].value()
-    sum.value()
-      == if includes(present, source) == includes(old @latest, source) {
-        before
-      } else {
-        @total.value() - before
-      }
-  }
-
-  for source in 0..@resting.size {
-    if includes(present, source) != includes(@latest, source) {
-      @resting[source] =
-        @total.checked_sub(@resting[source]) else panic("a part is within the total")
-    }
-  }
-
-  @latest = present
-}
-
-// Whether these are the sums over the first `count` combinations.
-pub spec fn Sums.covers(self, sources: Sources, findings: [Finding], count: Combination) -> Bool {
-  @total.value() == total_weight(sources, findings, count)
-    and @by_source().size == sources.size
-    and every source in 0..sources.size {
-      @by_source()[source] == source_weight(sources, findings, count, source)
-    }
-}
-
-pub proof fn adding_covers_one_more(
-  before: Sums,
-  after: Sums,
-  sources: Sources,
-  findings: [Finding],
-  present: Combination,
-) {
-  require present < 1 << sources.size, before.covers(sources, findings, present)
-  require after.total.value() == before.total.value() + weight_of(sources, findings, present)
-  require after.by_source().size == before.by_source().size
-  require every source in 0..sources.size {
-    after.by_source()[source]
-      == before.by_source()[source]
-        + if includes(present, source) { weight_of(sources, findings, present) } else { 0 }
-  }
-
-  claim after.covers(sources, findings, present + 1)
-}
-
 // The chance of each source, in the model's order, and the total weight that they're shares of.
 // `kept` has the weights of the first so many combinations, and may be empty.
 pub type Odds { pub readonly total: Nat, pub readonly of_source: List<Chance>, kept: List<Nat> }
@@ -201,25 +118,21 @@ pub fn Odds.likeliest_first(self) -> List<Int> {
 }
 
 // Returns none if nothing has any weight.
-pub fn Sums.odds(self) -> Odds? {
-  claim (result is none) == (@total.value() == 0)
+pub fn from_sums(sums: Sums) -> Odds? {
+  claim (result is none) == (sums.total.value() == 0)
   claim if result is some(odds) {
-    odds.total == @total
+    odds.total == sums.total
       and odds.kept.is_empty()
-      and odds.of_source.size == @by_source().size
+      and odds.of_source.size == sums.by_source().size
       and every source, share in odds.of_source {
-        share.yes.value() == @by_source()[source] and share.whole == @total
+        share.yes.value() == sums.by_source()[source] and share.whole == sums.total
       }
   }
 
-  if @total.is_zero() { return none }
-
-  // Where no source is present, each one's resting total is the one with it.
-  var settled = copy self
-  settled.turn_to(0)
-  of_source =
-    settled.resting.map(sum => Chance.of(sum, @total) else panic("a part is within the total"))
-  Odds { total: @total, of_source, kept: [] }
+  if sums.total.is_zero() { return none }
+  of_source = sums.with_each_source()
+    .map(sum => Chance.of(sum, sums.total) else panic("a part is within the total"))
+  Odds { total: sums.total, of_source, kept: [] }
 }
 
 // This holds all of a dozen sources' weights after two years of daily swabs.
@@ -248,5 +161,5 @@ pub fn weigh(sources: Sources, findings: [Finding]) -> Odds? {
     }
   }
 
-  Odds { ..try sums.odds(), kept }
+  Odds { ..try from_sums(sums), kept }
 }

@@ -3,7 +3,8 @@ import ./combination { Combination }
 import ./evidence { Finding }
 import ./formulas { fit_of_all, weight_of }
 import ./model { Model, Sources }
-import ./odds { Odds, Sums }
+import ./odds { Odds }
+import ./sums { Sums, adding_covers_one_more }
 
 // The odds from a round and those before it. `round` is a position in the model's rounds.
 pub data Stage { round: Size, then: Odds }
@@ -35,7 +36,7 @@ pub fn earlier(model: Model, findings: [Finding]) -> List<Stage> {
   sums = sums_after_each(model.sources, findings, rounds)
   stages = List.filled_by(rounds.size, at => Stage {
     round: rounds[at],
-    then: sums[at].odds() else panic("some of a possible set of results are possible"),
+    then: odds.from_sums(sums[at]) else panic("some of a possible set of results are possible"),
   })
 
   prove every round in 0..model.rounds.size {
@@ -89,7 +90,7 @@ fn sums_after_each(sources: Sources, findings: [Finding], rounds: [Int]) -> List
       spec so_far = up_to(findings, rounds[at])
       prove weight.value() == weight_of(sources, so_far, present)
       sums[at].add(present, weight)
-      proof odds.adding_covers_one_more(before, sums[at], sources, so_far, present)
+      proof adding_covers_one_more(before, sums[at], sources, so_far, present)
     }
   }
 
