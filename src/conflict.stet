@@ -3,7 +3,7 @@ import ./combination { Combination, SourceIndex, includes }
 import ./evidence { Finding }
 import ./formulas { can_happen, fit, fit_of_all, prior_of, weight_of }
 import ./model { Sources }
-import ./odds
+import ./weights
 
 // Given findings that are impossible together, returns some that still are, none of which can be
 // spared. There may be other such sets.
@@ -44,7 +44,7 @@ pub fn is_possible(sources: Sources, findings: [Finding]) -> Bool {
     widest_fits_too(sources, findings, present, widest)
   }
 
-  not odds.prior_weight(sources, widest).is_zero()
+  not weights.prior_weight(sources, widest).is_zero()
     and findings.all(finding => finding.allows(widest))
 }
 

@@ -15,6 +15,7 @@ import ./formulas { fit, fit_of_all, source_weight, total_weight, weight_of }
 import ./model { Sources }
 import ./odds { Odds }
 import ./sums { Sums, adding_covers_one_more }
+import ./weights
 
 pub data Move { before: Chance, after: Chance }
 
@@ -168,8 +169,8 @@ fn odds_without_each(
   for present in 0..combination.count(sources.size) {
     invariant every at, sum in sums { sum.covers(sources, findings.without(chosen[at]), present) }
 
-    weights = weights_without_each(sources, findings, found, chosen, present)
-    for at, weight in weights {
+    without_each = weights_without_each(sources, findings, found, chosen, present)
+    for at, weight in without_each {
       invariant every other, sum in sums {
         sum.covers(
           sources,
@@ -214,6 +215,6 @@ fn weights_without_each(
       return Nat.zero()
     }
 
-    odds.weight_without_one(sources, findings, at, present, weight)
+    weights.weight_without_one(sources, findings, at, present, weight)
   })
 }

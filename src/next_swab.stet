@@ -12,6 +12,7 @@ import ./model { Sources }
 import ./odds { Odds }
 import ./sums { Sums }
 import ./swabs { Reading }
+import ./weights
 
 // Information is rounded to billionths of a bit, so that noise in the floats can't pass for some.
 pub const nanobits_per_bit = 1_000_000_000
@@ -102,7 +103,7 @@ pub fn outcomes(
     var others = found.weight(sources, swabbed, present)
     if others.is_zero() { continue }
     if swabbed_at is some(at) {
-      others = odds.weight_without_one(sources, swabbed, at, present, others)
+      others = weights.weight_without_one(sources, swabbed, at, present, others)
     }
 
     if_positive.add(present, others.mul(trial.if_positive.likelihood(present)))

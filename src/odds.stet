@@ -15,57 +15,7 @@ import ./formulas {
 import ./model { Model, Point, Route, Sources }
 import ./sums { Sums }
 import ./swabs { Swab, Tally }
-
-pub fn prior_weight(sources: Sources, present: Combination) -> Nat {
-  claim result.value() == prior_of(sources, sources.size, present)
-
-  var product = Nat.from_u64(1)
-  for at, source in sources {
-    product = product.mul(if includes(present, at) { source.prior.yes } else { source.prior.no })
-  }
-
-  product
-}
-
-pub fn weight(sources: Sources, findings: [Finding], present: Combination) -> Nat {
-  claim result.value() == weight_of(sources, findings, present)
-
-  prior_weight(sources, present).mul(likelihood(findings, present))
-}
-
-// It multiplies half by half, since long numbers are quickest to multiply by others as long.
-pub fn likelihood(findings: [Finding], present: Combination) -> Nat {
-  claim result.value() == fit_of_all(findings, present)
-
-  if findings.is_empty() { return Nat.from_u64(1) }
-  if findings.size == 1 { return findings[0].likelihood(present) }
-  half = findings.size / 2
-  proof formulas.fits_multiply(findings[..half], findings[half..], present)
-  likelihood(findings[..half], present).mul(likelihood(findings[half..], present))
-}
-
-// A combination's weight without the finding at this position, given its weight with them all.
-pub fn weight_without_one(
-  sources: Sources,
-  findings: [Finding],
-  at: Size,
-  present: Combination,
-  with_all: Nat,
-) -> Nat {
-  proved require at < findings.size and with_all.value() == weight_of(sources, findings, present)
-
-  claim result.value() == weight_of(sources, findings.without(at), present)
-
-  // Dividing is quicker than multiplying the others, unless they're few and long. It fails for 0.
-  are_few_and_long = findings.size <= 4 and with_all.bit_length() > 2048
-  if not are_few_and_long and with_all.div_rem(findings[at].likelihood(present)) is some(division) {
-    proof formulas.one_fit_divides_out(sources, findings, at, present)
-    return division.quotient
-  }
-
-  proof formulas.fits_multiply(findings[..at], findings[at + 1..], present)
-  weight(sources, findings[..at], present).mul(likelihood(findings[at + 1..], present))
-}
+import ./weights
 
 // The chance of each source, in the model's order, and the total weight that they're shares of.
 // `kept` has the weights of the first so many combinations, and may be empty.
@@ -90,7 +40,7 @@ pub fn Odds.weight(self, sources: Sources, findings: [Finding], present: Combina
 
   claim result.value() == weight_of(sources, findings, present)
 
-  if present < @kept.size { @kept[present] } else { weight(sources, findings, present) }
+  if present < @kept.size { @kept[present] } else { weights.weight(sources, findings, present) }
 }
 
 // The chance of some combinations, given their weight under the same findings.
@@ -153,7 +103,7 @@ pub fn weigh(sources: Sources, findings: [Finding]) -> Odds? {
     invariant sums.covers(sources, findings, present)
     invariant room <= 0 or kept.size == present
 
-    amount = weight(sources, findings, present)
+    amount = weights.weight(sources, findings, present)
     sums.add(present, amount)
     if room > 0 {
       room -= bytes_to_keep(amount)

@@ -5,6 +5,7 @@ import ./formulas { fit_of_all, weight_of }
 import ./model { Model, Sources }
 import ./odds { Odds }
 import ./sums { Sums, adding_covers_one_more }
+import ./weights
 
 // The odds from a round and those before it. `round` is a position in the model's rounds.
 pub data Stage { round: Size, then: Odds }
@@ -73,7 +74,7 @@ fn sums_after_each(sources: Sources, findings: [Finding], rounds: [Int]) -> List
   for present in 0..combination.count(sources.size) {
     invariant every at, sum in sums { sum.covers(sources, up_to(findings, rounds[at]), present) }
 
-    var weight = odds.prior_weight(sources, present)
+    var weight = weights.prior_weight(sources, present)
     for at, batch in batches {
       invariant weight.value() == weight_of(sources, up_to(findings, previous(rounds, at)), present)
       invariant every other, sum in sums {
@@ -85,7 +86,7 @@ fn sums_after_each(sources: Sources, findings: [Finding], rounds: [Int]) -> List
       }
 
       proof rounds_multiply(findings, previous(rounds, at), rounds[at], present)
-      weight = weight.mul(odds.likelihood(batch, present))
+      weight = weight.mul(weights.likelihood(batch, present))
       spec before = sums[at]
       spec so_far = up_to(findings, rounds[at])
       prove weight.value() == weight_of(sources, so_far, present)
