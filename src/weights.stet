@@ -33,6 +33,13 @@ pub fn likelihood(findings: [Finding], present: Combination) -> Nat {
   likelihood(findings[..half], present).mul(likelihood(findings[half..], present))
 }
 
+// These two only choose the quicker way to leave out a finding, and can't change an answer. They
+// come from timing whole reports on a dozen sources, both ways. With two to four findings,
+// multiplying the others overtakes dividing at weights of 1,000 to 4,000 bits, and is two or three
+// times as quick at 65,000. With five to eight, it takes 16,000 bits or more to catch up.
+const few_findings = 4
+const long_weight_bits = 2048
+
 // A combination's weight without the finding at this position, given its weight with them all.
 pub fn weight_without_one(
   sources: Sources,
@@ -46,7 +53,7 @@ pub fn weight_without_one(
   claim result.value() == weight_of(sources, findings.without(at), present)
 
   // Dividing is quicker than multiplying the others, unless they're few and long. It fails for 0.
-  are_few_and_long = findings.size <= 4 and with_all.bit_length() > 2048
+  are_few_and_long = findings.size <= few_findings and with_all.bit_length() > long_weight_bits
   if not are_few_and_long and with_all.div_rem(findings[at].likelihood(present)) is some(division) {
     proof formulas.one_fit_divides_out(sources, findings, at, present)
     return division.quotient
