@@ -6,7 +6,7 @@ import ./combination
 import ./entries { Mistake }
 import ./evidence
 import ./layout
-import ./model { Model, find_round }
+import ./model { Model }
 import ./model_file
 import ./report
 import ./swabs { Swab }
@@ -55,7 +55,7 @@ fn read_and_parse<T: Owned>(path: Path?, name: Str, parse: fn(Str) -> T fails Mi
 }
 
 fn round_named(name: Str, model: Model) -> Size {
-  find_round(model.rounds, name) else fail Failure {
+  model.round_names().find(name) else fail Failure {
     exit_code: exit_bad_input,
     message: "--as-of: the model has no round named \"{name}\"",
   }
@@ -83,7 +83,7 @@ fn run(options: Options) -> u8 {
       })
       and asked == report.Detail { top: options.top, has_fractions: not options.brief }
       and if options.as_of is some(name) {
-        last_round is not none and last_round == find_round(reported.rounds, name.text())
+        last_round is not none and last_round == reported.round_names().find(name.text())
       } else {
         last_round is none
       }

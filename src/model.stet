@@ -3,9 +3,9 @@
 // Each source is present or not, independently. A present source reaches a point or doesn't, again
 // independently. A swab then tests whether any source reached its point, and may be wrong.
 // The same sources are present in every round, but they reach the points afresh in each.
-import unicode
 import ./chance { Chance }
 import ./combination { SourceIndex, max_sources }
+import ./names { Names }
 
 pub data Source { name: Text, prior: Chance }
 pub type Sources = List<Source> where it.size <= max_sources
@@ -42,6 +42,9 @@ pub data Round { name: Text, off: List<SourceIndex> }
 
 // The rounds are in time order, and there may be none.
 pub data Model { allergen: Text, sources: Sources, points: List<Point>, rounds: List<Round> }
+
+pub fn Model.point_names(self) -> Names { Names.of(@points.map(point => point.name)) }
+pub fn Model.round_names(self) -> Names { Names.of(@rounds.map(round => round.name)) }
 
 // A model that declares no rounds has just the one, with no name.
 pub fn Model.round_count(self) -> Size { max(@rounds.size, 1) }
@@ -84,38 +87,4 @@ pub fn Model.point_at(self, site: Site) -> Point {
 pub fn Model.label(self, site: Site) -> Text {
   point = @points[site.point]
   if @rounds.is_empty() { point.name } else { "{point.name} ({@rounds[site.round].name})" }
-}
-
-// A name as it's compared: without its case, or any invisible characters that were pasted with it.
-// Those stay in the name that's printed, since some scripts need them. A byte-order mark counts as
-// a space, as it does anywhere in a file.
-pub fn name_key(name: Str) -> Text {
-  spaced = name.replace("\u{feff}", " ")
-  visible = unicode.split_where(spaced, c => unicode.is_default_ignorable(c)).join("")
-  with_one_i(unicode.name_key(unicode.words(visible).join(" ")))
-}
-
-// Turkish pairs i with İ and ı with I, where other languages pair i with I, so all four count as i.
-// In a key, I is already i, and İ is an i with a dot above it, which other accents may come before.
-fn with_one_i(take key: Text) -> Text {
-  if key.is_ascii() { return key }
-  var plain = "", letter = ' '
-  for c in unicode.nfd(key).replace("ı", "i").chars {
-    if unicode.category(c) is not :nonspacing_mark { letter = c }
-    if letter != 'i' or c != '\u{307}' { plain.push_char(c) }
-  }
-
-  plain
-}
-
-pub fn is_same_name(a: Str, b: Str) -> Bool { name_key(a) == name_key(b) }
-
-pub fn find_point(points: [Point], name: Str) -> Size? {
-  key = name_key(name)
-  points.find_where(point => name_key(point.name) == key)
-}
-
-pub fn find_round(rounds: [Round], name: Str) -> Size? {
-  key = name_key(name)
-  rounds.find_where(round => name_key(round.name) == key)
 }

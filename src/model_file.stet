@@ -2,11 +2,10 @@
 import ./chance { Chance }
 import ./combination { SourceIndex, max_sources }
 import ./entries { Comment, Entry, Mistake }
-import ./model {
-  Model, Point, Round, Route, Source, Sources, Test, find_point, find_round, is_same_name, name_key,
-}
+import ./model { Model, Point, Round, Route, Source, Sources, Test }
+import ./names { Names, name_key }
 
-// What the lines so far have declared.
+// What the lines so far have declared. Each list of names is in step with the list that it names.
 type Draft {
   allergen: Text? = none,
   tests: List<Test> = [],
@@ -15,6 +14,10 @@ type Draft {
   sources: Sources = [],
   removed: List<SourceIndex> = [],  // those with an "off from" line, which covers rounds to come
   commented_source: Text? = none,   // the name on the latest source line, if that's commented out
+  test_names: Names = Names.of([]),
+  point_names: Names = Names.of([]),
+  round_names: Names = Names.of([]),
+  source_names: Names = Names.of([]),
 }
 
 pub fn parse(text: Str) -> Model {
@@ -62,6 +65,16 @@ fn Draft.note(edit self, comment: Comment) {
   }
 }
 
+fn declare(edit declared: Names, noun: Str, name: Str, entry: Entry) {
+  if not declared.add(name) {
+    fail entry.mistake("there's already a {noun} named \"{name}\"")
+  }
+}
+
+fn look_up(declared: Names, noun: Str, name: Str, entry: Entry) -> Size {
+  declared.find(name) else fail entry.mistake("no {noun} named \"{name}\" comes before this line")
+}
+
 fn Draft.set_allergen(edit self, entry: Entry) {
   if @allergen is not none { fail entry.mistake("the allergen is already named") }
   if entry.value.is_empty() { fail entry.mistake("expected the allergen's name") }
@@ -70,10 +83,7 @@ fn Draft.set_allergen(edit self, entry: Entry) {
 
 fn Draft.add_round(edit self, entry: Entry) {
   name = round_name(entry)
-  if find_round(@rounds, name) is not none {
-    fail entry.mistake("there's already a round named \"{name}\"")
-  }
-
+  declare(edit @round_names, "round", name, entry)
   @rounds.push(Round { name, off: @removed })
 }
 
@@ -83,10 +93,7 @@ fn round_name(entry: Entry) -> Text {
 }
 
 fn Draft.add_test(edit self, name: Str, entry: Entry) {
-  if @tests.any(known => is_same_name(known.name, name)) {
-    fail entry.mistake("there's already a test named \"{name}\"")
-  }
-
+  declare(edit @test_names, "test", name, entry)
   if name.contains("#") {
     fail entry.mistake("a test's name can't contain #, which begins a comment in a point's line")
   }
@@ -108,24 +115,17 @@ fn split_error_rates(text: Str) -> (Text, Text)? {
 }
 
 fn Draft.add_point(edit self, name: Str, entry: Entry) {
-  if find_point(@points, name) is not none {
-    fail entry.mistake("there's already a point named \"{name}\"")
-  }
-
+  declare(edit @point_names, "point", name, entry)
   if name_key(name).starts_with("#") {
     fail entry.mistake("a point's name can't begin with #, or its results would be comments")
   }
 
-  its_test = @tests.first_where(known => is_same_name(known.name, entry.value))
-    else fail entry.mistake("no test named \"{entry.value}\" comes before this line")
+  its_test = @tests[look_up(@test_names, "test", entry.value, entry)]
   @points.push(Point { name, test: its_test, routes: [] })
 }
 
 fn Draft.add_source(edit self, name: Str, entry: Entry) {
-  if @sources.any(known => is_same_name(known.name, name)) {
-    fail entry.mistake("there's already a source named \"{name}\"")
-  }
-
+  declare(edit @source_names, "source", name, entry)
   if @sources.size == max_sources {
     fail entry.mistake("more than {max_sources} sources have too many combinations to count")
   }
@@ -152,8 +152,7 @@ fn Draft.owner_of(self, line: SourceLine, entry: Entry) -> SourceIndex {
 
 fn Draft.add_route(edit self, point_name: Str, entry: Entry) {
   source = @owner_of(:route, entry)
-  index = find_point(@points, point_name)
-    else fail entry.mistake("no point named \"{point_name}\" comes before this line")
+  index = look_up(@point_names, "point", point_name, entry)
   edit routes = @points[index].routes
   if routes.any(route => route.source == source) {
     fail entry.mistake("this source already reaches \"{point_name}\"")
@@ -164,9 +163,7 @@ fn Draft.add_route(edit self, point_name: Str, entry: Entry) {
 
 fn Draft.switch_off(edit self, entry: Entry, is_for_good: Bool) {
   source = @owner_of(:off, entry)
-  name = round_name(entry)
-  first = find_round(@rounds, name)
-    else fail entry.mistake("no round named \"{name}\" comes before this line")
+  first = look_up(@round_names, "round", round_name(entry), entry)
   end = if is_for_good { @rounds.size } else { first + 1 }
   for edit round in @rounds[first..end] {
     if round.off.has(source) {

@@ -1,7 +1,8 @@
 // Swab results. They're counted up for each site, which is where their order is forgotten.
 import unicode
 import ./entries { Comment, Entry, Mistake }
-import ./model { Model, Site, name_key }
+import ./model { Model, Site }
+import ./names { Names }
 
 pub type Reading = positive | negative
 
@@ -23,20 +24,19 @@ pub fn parse(text: Str, model: Model) -> List<Swab> {
     every swab in result { model.has(swab.site) }
   }
 
-  point_keys = model.points.map(point => name_key(point.name))
-  round_keys = model.rounds.map(round => name_key(round.name))
+  (points, rounds) = (model.point_names(), model.round_names())
   var swabs = List<Swab>()
   for line in entries.parse(text) {
     if line is :comment(comment) { refuse_if_numbered(comment) }
     if line is :cut_short(mistake) { fail mistake }
     :entry(entry) = line else continue
-    point = point_keys.find(name_key(entry.subject))
+    point = points.find(entry.subject)
       else fail entry.mistake("the model has no point named \"{entry.subject}\"")
     lowered = entry.value.lower_ascii()
     (word, round_name) = lowered.cut_text(" in ")
     var round = 0
     if round_name is some(name) {
-      round = parse_round(entry.value.last_bytes(name.size), entry, round_keys)
+      round = parse_round(entry.value.last_bytes(name.size), entry, rounds)
     }
 
     if word == "untested" { continue }
@@ -52,8 +52,8 @@ pub fn parse(text: Str, model: Model) -> List<Swab> {
   swabs
 }
 
-fn parse_round(name: Str, entry: Entry, keys: [Text]) -> Size {
-  keys.find(name_key(name)) else fail entry.mistake("the model has no round named \"{name}\"")
+fn parse_round(name: Str, entry: Entry, rounds: Names) -> Size {
+  rounds.find(name) else fail entry.mistake("the model has no round named \"{name}\"")
 }
 
 // A line such as "#3 mixer: positive" is likelier to be a result than a comment.

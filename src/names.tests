@@ -1,3 +1,5 @@
+fn is_same_name(declared: Text, typed: Str) -> Bool { Names.of([declared]).find(typed) == 0 }
+
 // Turkish and Azerbaijani pair i with İ and ı with I, and other languages pair i with I.
 fn turkish_upper(name: Str) -> Text { unicode.upper(name.replace("i", "İ")) }
 fn turkish_lower(name: Str) -> Text { unicode.lower(name.replace("İ", "i").replace("I", "ı")) }
