@@ -1,13 +1,13 @@
 // The layout that model files and results files share: one `subject: value` on each line.
 import unicode
 
-pub data Entry { line_number: Int, subject: Text, value: Text }
+// `remark` is all that follows the first # after the colon, and may be empty.
+pub data Entry { line_number: Int, subject: Text, value: Text, remark: Text }
 
 // A line that begins with #. `text` is all that follows that.
 pub data Comment { line_number: Int, text: Text }
 
-// An entry that's `cut_short` has to be refused in its turn, after any mistakes above it.
-pub type Line = entry(Entry) | comment(Comment) | cut_short(Mistake)
+pub type Line = entry(Entry) | comment(Comment)
 
 // Something wrong in a file. It has no line if it's about the file as a whole.
 pub data Mistake { line_number: Int?, message: Text }
@@ -16,13 +16,32 @@ pub fn Entry.mistake(self, message: Str) -> Mistake {
   Mistake { line_number: @line_number, message }
 }
 
-const cut_short_advice =
-  "a # and a digit would cut this short; a space after the # makes it a comment"
+// Passes each line that isn't blank to `handle`, in order. Of several mistakes, a line that can't
+// be read at all is reported first, wherever it is. After that, the one nearest the top is, whether
+// it's found here or by `handle`.
+pub fn read(text: Str, handle: fn(Line) fails Mistake) {
+  for line in split(text) {
+    if line is :entry(entry) and entry.is_cut_short() {
+      fail entry.mistake(
+        "a # and a digit would cut this short; a space after the # makes it a comment"
+      )
+    }
 
-// Leaves out blank lines. A # begins a comment at the start of a line or after the colon, so a name
-// such as "mixer #2" is kept whole. A comment after the colon is dropped, unless it's likelier to
-// be the end of a name, as in "round: run #2".
-pub fn parse(text: Str) -> List<Line> {
+    handle(line)
+  }
+}
+
+// Whether its remark is likelier to be the end of a name, as in "round: run #2". That's so if the #
+// is followed by a digit, with nothing to see between them.
+pub fn Entry.is_cut_short(self) -> Bool {
+  @remark.chars.first_where(c => not unicode.is_default_ignorable(c)) is some(first)
+    and unicode.is_digit(first)
+}
+
+// The lines that `read` goes through, for claims about its callers.
+pub spec fn lines_of(text: Str) -> [Line] fails Mistake { split(text) }
+
+fn split(text: Str) -> List<Line> {
   var lines = List<Line>()
   for index, raw_line in text.lines() {
     line_number = index + 1
@@ -40,31 +59,23 @@ pub fn parse(text: Str) -> List<Line> {
     } else if not line.is_empty() {
       entry = parse_entry(line, line_number)
         else fail Mistake { line_number, message: "expected a colon, as in \"NAME: VALUE\"" }
-      lines.push(
-        if has_numbered_value(line) {
-          :cut_short(entry.mistake(cut_short_advice))
-        } else {
-          :entry(entry)
-        }
-      )
+      lines.push(:entry(entry))
     }
   }
 
   lines
 }
 
+// A # only begins a remark after the colon, so a name such as "mixer #2" is kept whole.
 fn parse_entry(line: Str, line_number: Int) -> Entry? {
   (subject, rest) = line.cut(':')
-  (value, _) = (try rest).cut('#')
-  Entry { line_number, subject: single_spaced(subject), value: single_spaced(value) }
-}
-
-// Whether the first # after the colon is followed by a digit, with nothing to see between them.
-fn has_numbered_value(line: Str) -> Bool {
-  (_, some(rest)) = line.cut(':') else return false
-  (_, some(comment)) = rest.cut('#') else return false
-  comment.chars.first_where(c => not unicode.is_default_ignorable(c)) is some(first)
-    and unicode.is_digit(first)
+  (value, remark) = (try rest).cut('#')
+  Entry {
+    line_number,
+    subject: single_spaced(subject),
+    value: single_spaced(value),
+    remark: remark else "",
+  }
 }
 
 // The entry that the line would be without its leading #s and spaces.
@@ -76,14 +87,14 @@ pub fn Comment.uncommented(self) -> Entry? {
 fn single_spaced(text: Str) -> Text { unicode.words(text).join(" ") }
 
 test "comments are set apart, and blank lines, extra spaces, CR LF and a byte-order mark ignored" {
-  expect parse("\u{feff}# Tuesday\r\n\r\n  mixer \t #2 :  positive # at 6:00\r\n") == [
+  expect split("\u{feff}# Tuesday\r\n\r\n  mixer \t #2 :  positive # at 6:00\r\n") == [
     :comment(Comment { line_number: 1, text: " Tuesday" }),
-    :entry(Entry { line_number: 3, subject: "mixer #2", value: "positive" }),
+    :entry(Entry { line_number: 3, subject: "mixer #2", value: "positive", remark: " at 6:00" }),
   ]
 }
 
 test "a line that can't be read is refused" {
-  expect parse("a: b\nmixer positive") fails Mistake { line_number: some(2), .. }
-  expect parse("mixer\u{1b}[2J: positive") fails Mistake { line_number: some(1), .. }
-  expect parse("# Tuesday\rmixer: positive\r") fails Mistake { line_number: some(1), .. }
+  expect split("a: b\nmixer positive") fails Mistake { line_number: some(2), .. }
+  expect split("mixer\u{1b}[2J: positive") fails Mistake { line_number: some(1), .. }
+  expect split("# Tuesday\rmixer: positive\r") fails Mistake { line_number: some(1), .. }
 }

@@ -22,13 +22,10 @@ type Draft {
 
 pub fn parse(text: Str) -> Model {
   var draft = Draft {}
-  for line in entries.parse(text) {
-    match line {
-      :entry(entry) => draft.add(entry)
-      :comment(comment) => draft.note(comment)
-      :cut_short(mistake) => fail mistake
-    }
-  }
+  entries.read(text, line => match line {
+    :entry(entry) => draft.add(entry)
+    :comment(comment) => draft.note(comment)
+  })
 
   allergen = draft.allergen else fail missing("allergen")
   if draft.points.is_empty() { fail missing("point") }
