@@ -101,6 +101,7 @@ fn sort_into_kinds(findings: [Finding]) -> (List<Size>, List<Size>) {
 
   var firsts = List<Size>(), kinds = List<Size>()
   for at, finding in findings {
+    // Each finding so far is like the first of its kind.
     invariant kinds.size == at and every first in firsts { first < at }
     invariant every done, kind in kinds {
       kind < firsts.size and findings[firsts[kind]].is_like(findings[done])

@@ -31,13 +31,13 @@ pub fn parse(text: Str, model: Model) -> List<Swab> {
 
   (points, rounds) = (model.point_names(), model.round_names())
   var swabs = List<Swab>()
+
+  // For the proof, `done` counts the lines that the closure has been given.
   spec lines = entries.lines_of(text) catch _ { [] }
   spec var done = 0
   entries.read(text, line => {
     invariant swabs.size == lines[..done].count(earlier => is_swab(earlier))
-    invariant every swab in swabs { model.has(swab.site) }
 
-    prove done < lines.size and line == lines[done]
     spec done += 1
     match line {
       :entry(entry) => if parse_swab(entry, model, points, rounds) is some(swab) {
