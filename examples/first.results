@@ -1,0 +1,2 @@
+mixer: positive
+wrapper: negative
