@@ -145,8 +145,6 @@ pub fn total(findings: [Finding]) -> Tally {
 }
 
 pub fn in_round(findings: [Finding], round: Size) -> List<Finding> {
-  claim result == findings.filter(finding => finding.site.round == round)
-
   findings.filter(finding => finding.site.round == round)
 }
 

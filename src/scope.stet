@@ -38,10 +38,10 @@ pub fn choose(model: Model, every_site: [Finding], as_of: Size?) -> Scope {
     or not can_happen(model.sources, tested_only(evidence.as_of(every_site, as_of)))
   spec cut_after = if is_cut { as_of } else { none }
   spec kept = evidence.as_of(every_site, cut_after)
+  spec last_kept = cut_after else max(model.rounds.size - 1, 0)
   claim result.is_possible == can_happen(model.sources, tested_only(every_site))
   claim result.shown.model == model.as_of(cut_after) and result.shown.swabbed == tested_only(kept)
-  claim result.shown.last_round
-    == evidence.in_round(kept, cut_after else max(model.rounds.size - 1, 0))
+  claim result.shown.last_round == kept.filter(finding => finding.site.round == last_kept)
 
   // The later positives are drawn from every round.
   claim if cut_after is some(last) {
