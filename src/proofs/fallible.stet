@@ -53,7 +53,7 @@ proof fn fallible_findings_allow_anything(findings: [Finding], present: Combinat
   }
 }
 
-proof fn fallible_results_always_fit(point: Point, tally: Tally, present: Combination) {
+pub proof fn fallible_results_always_fit(point: Point, tally: Tally, present: Combination) {
   require point.test.is_fallible()
 
   claim fit(point, tally, present) > 0

@@ -57,8 +57,8 @@ pub proof fn every_negative_is_evidence(
     == shift * gap * all_ways(point.routes)
 }
 
-// A first negative always does. The lemma above supposes that the point is open, so without this
-// one, a slip in `is_open` could leave it saying nothing.
+// A point's first negative favors the cleaner combination. `every_negative_is_evidence` only says
+// so of a point that's open, so without this, a slip in `is_open` could leave it saying nothing.
 pub proof fn negative_is_evidence(point: Point, cleaner: Combination, dirtier: Combination) {
   require point.test.is_better_than_guessing()
   require clean_ways(point.routes, cleaner) > clean_ways(point.routes, dirtier)
